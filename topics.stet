@@ -1,0 +1,3 @@
+// A wildcard topic index for a message hub.
+
+pub module
