@@ -6,6 +6,7 @@ pub type Segment = literal(Text) | wildcard
 // A pattern such as "plant/+/boiler/#". Its stem is all that comes before a final `#`.
 // Copies share the stem, since an index keeps each pattern in several places.
 pub type Pattern { pub readonly stem: Frozen<List<Segment>>, pub readonly has_remainder: Bool }
+  claim @stem.size > 0 or @has_remainder
 
 Pattern is Equal
 
@@ -56,4 +57,65 @@ fn Segment.spelling(self) -> Str {
     :literal(text) => text
     :wildcard => "+"
   }
+}
+
+// Says whether the pattern matches a topic. In a topic, `+` and `#` are ordinary characters.
+pub fn Pattern.matches(self, topic: Str) -> Bool {
+  claim result == is_match(self, topic.parts('/'))
+
+  @covers(Pattern.of_topic(topic))
+}
+
+// Says whether this pattern matches every topic that the other does. "#" and "+/#" both match all
+// topics, and there only "#" covers the other, so that two patterns never cover each other.
+pub fn Pattern.covers(self, other: Pattern) -> Bool {
+  claim result == is_cover(self, other)
+
+  if @stem.size > other.stem.size { return false }
+  if not @has_remainder and (other.has_remainder or @stem.size < other.stem.size) { return false }
+
+  for at, segment in @stem {
+    if segment is :literal(_) and segment != other.stem[at] { return false }
+  }
+
+  true
+}
+
+// Returns the pattern that matches just this topic. It isn't for callers, since one with a literal
+// `+` or `#` would print as another pattern.
+internal fn Pattern.of_topic(topic: Str) -> Pattern {
+  claim every wide: Pattern { is_cover(wide, result) == is_match(wide, topic.parts('/')) }
+
+  stem = topic.split('/').map(part => Segment.literal(part))
+  Pattern { stem: Frozen.of(stem), has_remainder: false }
+}
+
+// The package's claims are written in terms of these definitions, which are never compiled.
+
+// Whether a pattern matches the topic that has these segments.
+pub spec fn is_match(pattern: Pattern, topic: [[u8]]) -> Bool {
+  (if pattern.has_remainder {
+    topic.size >= pattern.stem.size
+  } else {
+    topic.size == pattern.stem.size
+  })
+    and every at in 0..pattern.stem.size {
+      if pattern.stem[at] is :literal(text) { text == topic[at] }
+    }
+}
+
+// Whether one pattern covers another. proved.stet shows what that means for their topics.
+pub spec fn is_cover(wide: Pattern, narrow: Pattern) -> Bool {
+  (if wide.has_remainder {
+    narrow.stem.size >= wide.stem.size
+  } else {
+    narrow.stem.size == wide.stem.size and not narrow.has_remainder
+  }) and covers_up_to(wide.stem, narrow.stem, wide.stem.size)
+}
+
+// Whether each of the first `count` segments is a wildcard, or is the same as the narrow one.
+pub spec fn covers_up_to(wide: [Segment], narrow: [Segment], count: Int) -> Bool {
+  count <= wide.size
+    and count <= narrow.size
+    and every at in 0..count { wide[at] is :wildcard or wide[at] == narrow[at] }
 }

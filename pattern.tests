@@ -1,3 +1,5 @@
+import ./model
+
 test "a pattern has literals, wildcards and perhaps a remainder" {
   pattern = Pattern.parse("plant/+/boiler/#")
   expect pattern.stem.value == [:literal("plant"), :wildcard, :literal("boiler")]
@@ -31,3 +33,29 @@ test "nothing can follow a remainder" {
 expect "{PatternError.remainder_not_last(0)}" == "segment 1 is a #, which can only come last"
 expect "{PatternError.wildcard_inside_segment(1)}" == "segment 2 has a + or a # beside other text"
 expect Set.of([Pattern.parse("a/+"), Pattern.parse("a/+"), Pattern.parse("a/+/#")]).size == 2
+
+test "a remainder can be any number of segments, or none" {
+  pattern = Pattern.parse("a/#")
+  expect pattern.matches(each("a", "a/", "a/b", "a/b/c"))
+  expect not pattern.matches(each("", "ab", "b/a", "A"))
+}
+
+test "a wildcard is exactly one segment, which may be empty" {
+  pattern = Pattern.parse("a/+")
+  expect pattern.matches(each("a/b", "a/", "a/+", "a/#"))
+  expect not pattern.matches(each("a", "a/b/", "a/b/c"))
+}
+
+expect not Pattern.parse("a/b").matches(each("a/+", "a/#", "#"))
+expect Pattern.parse("#").covers(Pattern.parse("+/#"))
+expect not Pattern.parse("+/#").covers(Pattern.parse("#"))
+
+test "matching and covering agree with the model, for every small pattern" {
+  for text in model.patterns {
+    pattern = Pattern.parse(text)
+    for topic in model.topics { expect pattern.matches(topic) == model.matches(text, topic) }
+    for other in model.patterns {
+      expect pattern.covers(Pattern.parse(other)) == model.covers(text, other)
+    }
+  }
+}

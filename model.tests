@@ -1,0 +1,40 @@
+// A plain version of the spec, which the tests compare the package with. It works on text, and
+// calls nothing of the package's.
+
+// Returns what each `+` stood for and what a `#` did, or none if the pattern doesn't match.
+pub fn captures(pattern: Str, topic: Str) -> (List<Text>, List<Text>)? {
+  var singles = List<Text>(), unread = Deque<Text>()
+  for segment in topic.split('/') { unread.push_back(segment) }
+  for wanted in pattern.split('/') {
+    if wanted == "#" { return (singles, unread.map(segment => segment)) }
+    segment = try unread.pop_front()
+    if wanted == "+" { singles.push(segment) } else if wanted != segment { return none }
+  }
+
+  if unread.is_empty() { (singles, []) } else { none }
+}
+
+pub fn matches(pattern: Str, topic: Str) -> Bool { captures(pattern, topic) is not none }
+
+// Every text of one to `longest` segments from an alphabet.
+fn texts(alphabet: [Text], longest: Int) -> List<Text> {
+  if longest == 1 { return copy alphabet }
+  tails = texts(alphabet, longest - 1)
+  alphabet + alphabet.flat_map(head => tails.map(tail => "{head}/{tail}"))
+}
+
+// A small world, in which patterns often overlap. Its topics go a segment deeper than its patterns,
+// and have a segment that no pattern names, so they tell apart any two patterns that differ.
+const stems = texts(["a", "", "+"], 3)
+pub const patterns: List<Text> = stems + stems.map(stem => "{stem}/#") + ["#"]
+pub const topics: List<Text> = texts(["a", "", "+"], 4)
+
+const topics_of = Map.of(
+  patterns,
+  pattern => (copy pattern, Set.of(topics.filter(topic => matches(pattern, topic)))),
+)
+
+// Says whether one of the small world's patterns covers another, by comparing their topics.
+pub fn covers(wide: Str, narrow: Str) -> Bool {
+  topics_of[wide].has_all(topics_of[narrow]) and not (wide == "+/#" and narrow == "#")
+}

@@ -1,0 +1,44 @@
+// Laws about the package. This file is only here for its proofs, and users can't import it.
+import ./pattern { Pattern, Segment, is_cover, is_match }
+
+// A pattern matches every topic of one that it covers.
+pub proof fn cover_keeps_topics(wide: Pattern, narrow: Pattern, topic: [[u8]]) {
+  require is_cover(wide, narrow), is_match(narrow, topic)
+  claim is_match(wide, topic)
+}
+
+// If it doesn't cover the other, it misses one of the other's topics. The exception is the tie
+// between "+/#" and "#".
+pub proof fn no_cover_is_overlooked(wide: Pattern, narrow: Pattern) {
+  require not is_cover(wide, narrow)
+  require not (wide.stem.size == 1
+    and wide.stem[0] is :wildcard
+    and wide.has_remainder
+    and narrow.stem.size == 0)
+
+  spec topic = missed_topic(wide, narrow)
+  claim topic.size > 0 and is_match(narrow, topic) and not is_match(wide, topic)
+}
+
+spec fn missed_topic(wide: Pattern, narrow: Pattern) -> [[u8]] {
+  shortest = max(narrow.stem.size, 1)
+  is_longer = narrow.has_remainder and not wide.has_remainder and wide.stem.size == shortest
+  range_list(0, if is_longer { shortest + 1 } else { shortest })
+    .map(at => missed_segment(wide, narrow, at))
+}
+
+// What the narrow pattern asks for, or where it's free, something that the wide one doesn't.
+spec fn missed_segment(wide: Pattern, narrow: Pattern, at: Int) -> [u8] {
+  if narrow.stem.get(at) is some(:literal(text)) { return text }
+  if wide.stem.get(at) is some(:literal(text)) and text.size == 0 { "x" } else { "" }
+}
+
+pub proof fn cover_is_transitive(a: Pattern, b: Pattern, c: Pattern) {
+  require is_cover(a, b), is_cover(b, c)
+  claim is_cover(a, c)
+}
+
+pub proof fn cover_is_never_mutual(a: Pattern, b: Pattern) {
+  require is_cover(a, b), is_cover(b, a)
+  claim a == b
+}
