@@ -1,0 +1,79 @@
+// A set of patterns, filed by their stems so that related ones can be found without trying them
+// all.
+
+import idmap { Id, IdMap }
+import ./pattern { Pattern, Segment }
+
+// The nodes are linked by ids, and walked a level at a time, so that no topic or pattern is deep
+// enough to overflow the stack.
+pub type Trie { nodes: IdMap<Node>, root: Id<Node> }
+
+// The segments on the way to a node spell a stem, and it holds the patterns that have that stem.
+type Node {
+  children: Map<Segment, Id<Node>> = Map(),
+  without_remainder: Pattern? = none,
+  with_remainder: Pattern? = none,
+}
+
+fn Node.get(self, has_remainder: Bool) -> read Pattern? {
+  if has_remainder { @with_remainder } else { @without_remainder }
+}
+
+fn Node.put(edit self, has_remainder: Bool, take pattern: Pattern?) {
+  if has_remainder { @with_remainder = pattern } else { @without_remainder = pattern }
+}
+
+pub fn Trie.new() -> Trie {
+  var nodes = IdMap<Node>.new()
+  root = nodes.add(Node {})
+  Trie { nodes, root }
+}
+
+pub fn Trie.add(edit self, pattern: Pattern) {
+  var id = @root
+  for segment in pattern.stem.value {
+    id = @nodes.at(id).children.get(segment) else @add_child(id, segment)
+  }
+
+  @nodes.at(id).put(pattern.has_remainder, pattern)
+}
+
+fn Trie.add_child(edit self, parent: Id<Node>, segment: Segment) -> Id<Node> {
+  child = @nodes.add(Node {})
+  @nodes.at(parent).children[segment] = child
+  child
+}
+
+// Returns the patterns that cover this one, which is among them if it's filed. Those with longer
+// stems come first, then one without a remainder, and then the one whose literals are further left.
+pub fn Trie.patterns_covering(self, narrow: Pattern) -> List<Pattern> {
+  // The search finds them in the opposite order.
+  var found = List<Pattern>(), level: List<Id<Node>> = [@root]
+  for segment in narrow.stem.value {
+    @collect(level, has_remainder: true, edit found)
+    level = @children_covering(level, segment)
+  }
+
+  @collect(level, has_remainder: true, edit found)
+  if not narrow.has_remainder { @collect(level, has_remainder: false, edit found) }
+  found.reverse()
+  found
+}
+
+fn Trie.children_covering(self, level: [Id<Node>], segment: Segment) -> List<Id<Node>> {
+  var next = List<Id<Node>>()
+  for id in level {
+    children = @nodes.at(id).children
+    if children.get(:wildcard) is some(child) { next.push(child) }
+    if segment is :literal(_) and children.get(segment) is some(child) { next.push(child) }
+  }
+
+  next
+}
+
+// Adds the patterns that these nodes hold, either with a remainder or without one.
+fn Trie.collect(self, level: [Id<Node>], has_remainder: Bool, edit found: List<Pattern>) {
+  for id in level {
+    if @nodes.at(id).get(has_remainder) is some(pattern) { found.push(pattern) }
+  }
+}
