@@ -29,6 +29,9 @@ const stems = texts(["a", "", "+"], 3)
 pub const patterns: List<Text> = stems + stems.map(stem => "{stem}/#") + ["#"]
 pub const topics: List<Text> = texts(["a", "", "+"], 4)
 
+// Turns a generated number into one of those patterns.
+pub fn pattern(pick: u8) -> Str { patterns[Int(pick) % patterns.size] }
+
 const topics_of = Map.of(
   patterns,
   pattern => (copy pattern, Set.of(topics.filter(topic => matches(pattern, topic)))),

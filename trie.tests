@@ -21,3 +21,34 @@ test "a search finds each covering pattern once" {
     expect texts_of(trie.patterns_covering(Pattern.parse(text))).sorted() == expected.sorted()
   }
 }
+
+test "both searches agree with the model after additions and removals" (
+  added: List<u8>,
+  removed: List<u8>,
+) {
+  var filed = Set.of(added.map(pick => Text(model.pattern(pick)))), trie = trie_of(filed.keys())
+  for pick in removed + added[..added.size / 2] {
+    filed.swap_remove(model.pattern(pick))
+    trie.remove(Pattern.parse(model.pattern(pick)))
+  }
+
+  texts = filed.keys().sorted()
+  for text in model.patterns {
+    pattern = Pattern.parse(text)
+    expect texts_of(trie.patterns_covering(pattern)).sorted()
+      == texts.filter(other => model.covers(other, text))
+    expect texts_of(trie.patterns_covered_by(pattern)).sorted()
+      == texts.filter(other => model.covers(text, other))
+  }
+
+  expect trie.nodes.size() == trie_of(texts).nodes.size()
+}
+
+test "removing every pattern leaves only the root" {
+  var trie = trie_of(model.patterns)
+  for text in if each(true, false) { model.patterns } else { model.patterns.reversed() } {
+    trie.remove(Pattern.parse(text))
+  }
+
+  expect trie.nodes.size() == 1 and trie.nodes.at(trie.root).is_unused()
+}
