@@ -41,3 +41,15 @@ const topics_of = Map.of(
 pub fn covers(wide: Str, narrow: Str) -> Bool {
   topics_of[wide].has_all(topics_of[narrow]) and not (wide == "+/#" and narrow == "#")
 }
+
+// Returns those of the patterns that no other one covers.
+pub fn covering(filed: Set<Text>) -> Set<Text> {
+  filed.filter(narrow => not filed.any(wide => wide != narrow and covers(wide, narrow)))
+}
+
+// Returns the small world's topics that any of the patterns match.
+pub fn topics_matching(filed: Set<Text>) -> Set<Text> {
+  var matched = Set<Text>()
+  for text in filed { matched.add_all(topics_of[text]) }
+  matched
+}
