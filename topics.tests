@@ -1,0 +1,121 @@
+import ./model
+
+fn index_of(subscriptions: [(Text, Text)]) -> TopicIndex<Text> {
+  var index = TopicIndex<Text>.new()
+  for (name, text) in subscriptions { _ = index.subscribe(name, Pattern.parse(text)) }
+  index
+}
+
+fn texts_of(patterns: Set<Pattern>) -> Set<Text> { Set.of(patterns.map(pattern => pattern.text())) }
+
+test "a lookup returns the segments that the wildcards matched" {
+  index = index_of([("ann", "+/3/+/#"), ("bo", "hq/4/#")])
+  [ann] = index.lookup("hq/3/boiler/inlet/temp") else panic("only ann is interested")
+  expect ann.subscriber == "ann" and ann.matches.size == 1
+  expect ann.matches[0].captures == ["hq", "boiler"]
+  expect ann.matches[0].remainder == ["inlet", "temp"]
+}
+
+test "no remainder isn't the same as an empty segment" {
+  index = index_of([("ann", "a/#")])
+  expect index.lookup("a")[0].matches[0].remainder == []
+  expect index.lookup("a/")[0].matches[0].remainder == [""]
+}
+
+test "a subscriber is returned once, with its most specific match first" {
+  index = index_of([("ann", "#"), ("ann", "a/b"), ("ann", "a/+"), ("ann", "a/b"), ("ann", "b")])
+  recipients = index.lookup("a/b")
+  expect recipients.size == 1
+  expect recipients[0].matches.map(found => found.pattern.text()) == ["a/b", "a/+", "#"]
+}
+
+test "a pattern stays until its last subscriber has left" {
+  var index = index_of([("ann", "a/+"), ("bo", "a/+"), ("bo", "a/+")])
+  pattern = Pattern.parse("a/+")
+  expect index.unsubscribe("cy", pattern).is_empty()
+  expect index.unsubscribe("bo", pattern).is_empty()
+  expect index.lookup("a/b").map(recipient => recipient.subscriber) == ["ann"]
+  expect index.unsubscribe("ann", pattern) == Change { disappeared: Set.of([pattern]) }
+  expect index.lookup("a/b").is_empty() and index.covering().is_empty()
+}
+
+test "a pattern and a topic can have any number of segments" {
+  deep = "a/".repeat(100_000)
+  var index = index_of([("ann", "{deep}+"), ("bo", "#")])
+  expect index.lookup("{deep}z").map(recipient => recipient.matches[0].captures) == [["z"], []]
+  expect index.unsubscribe("bo", Pattern.parse("#")).appeared.size == 1
+  expect index.unsubscribe("ann", Pattern.parse("{deep}+")).disappeared.size == 1
+}
+
+type Name = ann | bo | cy
+type Subscriptions = Set<(Name, Text)>
+
+// A number picks one of the model's patterns, or for `share` and `end`, a subscription so far.
+type Step = subscribe(Name, u8) | share(Name, u8) | unsubscribe(Name, u8) | end(u8)
+
+// Takes a step in both the index and the model.
+fn take_step(edit index: TopicIndex<Name>, edit filed: Subscriptions, step: Step) -> Change {
+  (name, text) = match step {
+    :share(name, pick) if not filed.is_empty() =>
+      (name, copy filed.key_at(Int(pick) % filed.size).1)
+    :end(pick) if not filed.is_empty() => copy filed.key_at(Int(pick) % filed.size)
+    :end(_) => return Change {}
+    :subscribe(name, pick) | :share(name, pick) | :unsubscribe(name, pick) =>
+      (name, Text(model.pattern(pick)))
+  }
+
+  if step is :subscribe(_, _) | :share(_, _) {
+    filed.add((name, text))
+    index.subscribe(name, Pattern.parse(text))
+  } else {
+    filed.swap_remove((name, text))
+    index.unsubscribe(name, Pattern.parse(text))
+  }
+}
+
+test "an upstream source that follows the changes has the covering patterns" (steps: List<Step>) {
+  var index = TopicIndex<Name>.new(), filed = Subscriptions(), upstream = Set<Text>()
+  for step in steps {
+    change = take_step(edit index, edit filed, step)
+    expect not upstream.has_any(texts_of(change.appeared))
+    expect upstream.has_all(texts_of(change.disappeared))
+    upstream.add_all(texts_of(change.appeared))
+    upstream.remove_all(texts_of(change.disappeared))
+
+    patterns = Set.of(filed.map(((_, text)) => text))
+    expect upstream == model.covering(patterns) and upstream == texts_of(index.covering())
+    expect model.topics_matching(upstream) == model.topics_matching(patterns)
+  }
+}
+
+test "lookups agree with trying every subscription" (steps: List<Step>) {
+  var index = TopicIndex<Name>.new(), filed = Subscriptions()
+  for step in steps { _ = take_step(edit index, edit filed, step) }
+
+  for text in model.patterns {
+    for name in Name.all {
+      expect index.is_subscribed(name, Pattern.parse(text)) == filed.has((name, text))
+    }
+  }
+
+  for topic in model.topics {
+    recipients = index.lookup(topic)
+    expected = filed.filter(((_, text)) => model.matches(text, topic))
+    expect recipients.size == Set.of(expected.map(((name, _)) => name)).size
+    expect recipients.sum(recipient => recipient.matches.size) == expected.size
+
+    var returned = Subscriptions()
+    for recipient in recipients {
+      for at, found in recipient.matches {
+        text = found.pattern.text()
+        returned.add((recipient.subscriber, text))
+        expect model.captures(text, topic) == (found.captures, found.remainder)
+        expect not recipient.matches[at + 1..].any(
+          later => model.covers(text, later.pattern.text())
+        )
+      }
+    }
+
+    expect returned == expected
+  }
+}
