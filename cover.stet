@@ -8,6 +8,17 @@ pub data Change { appeared: Set<Pattern> = Set(), disappeared: Set<Pattern> = Se
 
 pub fn Change.is_empty(self) -> Bool { @appeared.is_empty() and @disappeared.is_empty() }
 
+// Folds in the change that came next. A pattern that came and went, or went and came, drops out.
+internal fn Change.include(edit self, next: Change) {
+  for pattern in next.appeared {
+    if not @disappeared.swap_remove(pattern) { @appeared.add(pattern) }
+  }
+
+  for pattern in next.disappeared {
+    if not @appeared.swap_remove(pattern) { @disappeared.add(pattern) }
+  }
+}
+
 pub type Cover { pub readonly filed: Trie, pub readonly covering: Set<Pattern> }
 
 pub fn Cover.new() -> Cover { Cover { filed: Trie.new(), covering: Set() } }

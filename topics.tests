@@ -39,6 +39,21 @@ test "a pattern stays until its last subscriber has left" {
   expect index.lookup("a/b").is_empty() and index.covering().is_empty()
 }
 
+test "leaving altogether reports only the net change" {
+  var index = index_of([("ann", "#"), ("ann", "a/#"), ("ann", "b"), ("bo", "a/x"), ("bo", "b")])
+  change = index.unsubscribe_all("ann")
+  expect texts_of(change.appeared).keys().sorted() == ["a/x", "b"]
+  expect texts_of(change.disappeared).keys() == ["#"]
+  expect index.patterns_of("ann").is_empty() and index.unsubscribe_all("ann").is_empty()
+}
+
+test "nothing is kept for subscribers that have left" {
+  var index = index_of([("ann", "a/#"), ("ann", "b"), ("bo", "b")])
+  _ = index.unsubscribe_all("ann")
+  _ = index.unsubscribe("bo", Pattern.parse("b"))
+  expect index.subscribers.sets.is_empty() and index.patterns.sets.is_empty()
+}
+
 test "a pattern and a topic can have any number of segments" {
   deep = "a/".repeat(100_000)
   var index = index_of([("ann", "{deep}+"), ("bo", "#")])
@@ -51,7 +66,7 @@ type Name = ann | bo | cy
 type Subscriptions = Set<(Name, Text)>
 
 // A number picks one of the model's patterns, or for `share` and `end`, a subscription so far.
-type Step = subscribe(Name, u8) | share(Name, u8) | unsubscribe(Name, u8) | end(u8)
+type Step = subscribe(Name, u8) | share(Name, u8) | unsubscribe(Name, u8) | end(u8) | leave(Name)
 
 // Takes a step in both the index and the model.
 fn take_step(edit index: TopicIndex<Name>, edit filed: Subscriptions, step: Step) -> Change {
@@ -60,6 +75,10 @@ fn take_step(edit index: TopicIndex<Name>, edit filed: Subscriptions, step: Step
       (name, copy filed.key_at(Int(pick) % filed.size).1)
     :end(pick) if not filed.is_empty() => copy filed.key_at(Int(pick) % filed.size)
     :end(_) => return Change {}
+    :leave(name) => {
+      filed.retain(((other, _)) => other != name)
+      return index.unsubscribe_all(name)
+    }
     :subscribe(name, pick) | :share(name, pick) | :unsubscribe(name, pick) =>
       (name, Text(model.pattern(pick)))
   }
@@ -95,6 +114,7 @@ test "lookups agree with trying every subscription" (steps: List<Step>) {
   for text in model.patterns {
     for name in Name.all {
       expect index.is_subscribed(name, Pattern.parse(text)) == filed.has((name, text))
+      expect index.patterns_of(name).has(Pattern.parse(text)) == filed.has((name, text))
     }
   }
 

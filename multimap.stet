@@ -1,0 +1,19 @@
+// A map from each key to a set of values. A key is dropped along with its last value.
+
+pub type MultiMap<K: Key + Copy + Owned, V: Key + Copy + Owned> {
+  pub readonly sets: Map<K, Set<V>>,
+}
+
+pub fn MultiMap.new() -> MultiMap<K, V> { MultiMap { sets: Map() } }
+
+pub fn MultiMap.has(self, key: K, value: V) -> Bool {
+  @sets.get(key) is some(values) and values.has(value)
+}
+
+pub fn MultiMap.add(edit self, key: K, value: V) { @sets.get_or_insert(key, Set()).add(value) }
+
+pub fn MultiMap.remove(edit self, key: K, value: V) {
+  edit values = @sets.get(key) else return
+  values.swap_remove(value)
+  if values.is_empty() { @sets.swap_remove(key) }
+}
