@@ -1,18 +1,49 @@
 // A set of patterns, filed by their stems so that related ones can be found without trying them
 // all.
 
+part proofs/trie
+
 import idmap { Id, IdMap }
-import ./pattern { Pattern, Segment }
+import ./pattern { Pattern, Segment, covers_up_to, is_cover }
 
 // The nodes are linked by ids, and walked a level at a time, so that no topic or pattern is deep
 // enough to overflow the stack.
 pub type Trie { nodes: IdMap<Node>, root: Id<Node> }
+  claim @nodes.has(@root) and @nodes.at(@root).stem.size == 0
+  // A child's stem is its parent's with one more segment.
+  claim every id: Id<Node>, segment: Segment {
+    if @nodes.get(id) is some(node) and node.children.get(segment) is some(child_id) {
+      @nodes.get(child_id) is some(child)
+        and child.parent == id
+        and child.stem == node.stem + [segment]
+    }
+  }
+  // Every node can be reached from the root.
+  claim every id: Id<Node> {
+    if @nodes.get(id) is some(node) and id != @root {
+      node.stem.size > 0
+        and node.parent is some(parent_id)
+        and @nodes.get(parent_id) is some(parent)
+        and parent.children.get(node.stem[node.stem.size - 1]) == id
+    }
+  }
+  // A stem has only one node, and a pattern is only held by that one.
+  claim every a: Id<Node>, b: Id<Node> {
+    if @nodes.has(a) and @nodes.has(b) and @nodes.at(a).stem == @nodes.at(b).stem { a == b }
+  }
+  claim every id: Id<Node>, has_remainder: Bool {
+    if @nodes.get(id) is some(node) and node.get(has_remainder) is some(pattern) {
+      pattern.stem.value == node.stem and pattern.has_remainder == has_remainder
+    }
+  }
 
 // The segments on the way to a node spell a stem, and it holds the patterns that have that stem.
 type Node {
   children: Map<Segment, Id<Node>> = Map(),
   without_remainder: Pattern? = none,
   with_remainder: Pattern? = none,
+  stem: ProofOnly<List<Segment>> = proof_only([]),
+  parent: ProofOnly<Id<Node>?> = proof_only(none),
 }
 
 fn Node.get(self, has_remainder: Bool) -> read Pattern? {
@@ -27,37 +58,90 @@ fn Node.is_unused(self) -> Bool {
   @children.is_empty() and @without_remainder is none and @with_remainder is none
 }
 
+// Whether a pattern is filed.
+pub spec fn Trie.has(self, pattern: Pattern) -> Bool {
+  any id: Id<Node> { @holds(id, pattern) }
+}
+
 pub fn Trie.new() -> Trie {
+  claim every pattern: Pattern { not result.has(pattern) }
+
   var nodes = IdMap<Node>.new()
   root = nodes.add(Node {})
   Trie { nodes, root }
 }
 
 pub fn Trie.add(edit self, pattern: Pattern) {
+  claim every other: Pattern { @has(other) == (other == pattern or (old self).has(other)) }
+
   var id = @root
-  for segment in pattern.stem.value {
+  for depth, segment in pattern.stem.value {
+    invariant @nodes.has(id) and @nodes.at(id).stem == pattern.stem[..depth]
+    invariant every other: Pattern { @has(other) == (old self).has(other) }
+
     id = @nodes.at(id).children.get(segment) else @add_child(id, segment)
   }
 
-  @nodes.at(id).put(pattern.has_remainder, pattern)
+  @put(id, pattern, is_filed: true)
+}
+
+// Files a pattern in the node for its stem, or takes it out.
+fn Trie.put(edit self, id: Id<Node>, pattern: Pattern, is_filed: Bool) {
+  proved require @nodes.has(id) and @nodes.at(id).stem == pattern.stem.value
+  claim every other: Pattern {
+    @has(other) == if other == pattern { is_filed } else { (old self).has(other) }
+  }
+
+  claim every other: Id<Node> { @nodes.has(other) == (old @nodes).has(other) }
+  claim every other: Id<Node> {
+    if @nodes.has(other) { @nodes.at(other).stem == (old @nodes).at(other).stem }
+  }
+
+  @nodes.at(id).put(pattern.has_remainder, if is_filed { pattern } else { none })
+  prove @holds(id, pattern) == is_filed
+  prove every at: Id<Node>, other: Pattern {
+    other == pattern or @holds(at, other) == (old self).holds(at, other)
+  }
 }
 
 fn Trie.add_child(edit self, parent: Id<Node>, segment: Segment) -> Id<Node> {
-  child = @nodes.add(Node {})
+  proved require @nodes.has(parent) and not @nodes.at(parent).children.has(segment)
+  claim @nodes.has(result) and @nodes.at(result).stem == (old @nodes).at(parent).stem + [segment]
+  claim every pattern: Pattern { @has(pattern) == (old self).has(pattern) }
+
+  child = @nodes.add(Node {
+    stem: proof_only(@nodes.at(parent).stem + [segment]),
+    parent: proof_only(parent),
+  })
+
   @nodes.at(parent).children[segment] = child
+  prove every id: Id<Node>, pattern: Pattern {
+    @holds(id, pattern) == (old self).holds(id, pattern)
+  }
+
   child
 }
 
 // Removes a pattern if it's filed, along with the nodes that only it needed.
 pub fn Trie.remove(edit self, pattern: Pattern) {
+  claim every other: Pattern { @has(other) == (other != pattern and (old self).has(other)) }
+
   var id = @root, ancestors = List<Id<Node>>()
-  for segment in pattern.stem.value {
+  for depth, segment in pattern.stem.value {
+    invariant @is_at(id, pattern.stem[..depth]) and ancestors.size == depth
+    invariant every at, ancestor in ancestors { @is_at(ancestor, pattern.stem[..at]) }
+
+    proof @needs_child(id, pattern, depth)
     ancestors.push(id)
     id = @nodes.at(id).children.get(segment) else return
   }
 
-  @nodes.at(id).put(pattern.has_remainder, none)
+  @put(id, pattern, is_filed: false)
   for depth, parent in reverse ancestors {
+    invariant @is_at(id, pattern.stem[..depth])
+    invariant every at in 0..depth { @is_at(ancestors[at], pattern.stem[..at]) }
+    invariant every other: Pattern { @has(other) == (other != pattern and (old self).has(other)) }
+
     if not @nodes.at(id).is_unused() { return }
     @remove_child(parent, pattern.stem[depth], id)
     id = parent
@@ -65,16 +149,34 @@ pub fn Trie.remove(edit self, pattern: Pattern) {
 }
 
 fn Trie.remove_child(edit self, parent: Id<Node>, segment: Segment, child: Id<Node>) {
+  proved require @nodes.has(parent) and @is_at(child, @nodes.at(parent).stem + [segment])
+  proved require @nodes.at(child).is_unused()
+  claim every pattern: Pattern { @has(pattern) == (old self).has(pattern) }
+  claim every id: Id<Node> {
+    if id != child and (old @nodes).get(id) is some(node) { @is_at(id, node.stem) }
+  }
+
+  prove @nodes.at(parent).children.get(segment) == child
   @nodes.at(parent).children.swap_remove(segment)
   _ = @nodes.remove(child)
+  prove every id: Id<Node>, pattern: Pattern {
+    @holds(id, pattern) == (old self).holds(id, pattern)
+  }
 }
 
 // Returns the patterns that cover this one, which is among them if it's filed. Those with longer
 // stems come first, then one without a remainder, and then the one whose literals are further left.
 pub fn Trie.patterns_covering(self, narrow: Pattern) -> List<Pattern> {
+  claim every wide: Pattern { result.has(wide) == (@has(wide) and is_cover(wide, narrow)) }
+
   // The search finds them in the opposite order.
   var found = List<Pattern>(), level: List<Id<Node>> = [@root]
-  for segment in narrow.stem.value {
+  for depth, segment in narrow.stem.value {
+    invariant @is_level_covering(level, narrow.stem.value, depth)
+    invariant every wide: Pattern {
+      found.has(wide) == (@has(wide) and is_cover(wide, narrow) and wide.stem.size < depth)
+    }
+
     @collect(level, has_remainder: true, edit found)
     level = @children_covering(level, segment)
   }
@@ -86,8 +188,19 @@ pub fn Trie.patterns_covering(self, narrow: Pattern) -> List<Pattern> {
 }
 
 fn Trie.children_covering(self, level: [Id<Node>], segment: Segment) -> List<Id<Node>> {
+  proved require every id in level { @nodes.has(id) }
+  claim every id: Id<Node> {
+    result.has(id)
+      == (@step_from(level, id) is some(step) and (step is :wildcard or step == segment))
+  }
+
   var next = List<Id<Node>>()
-  for id in level {
+  for at, id in level {
+    invariant every child: Id<Node> {
+      next.has(child)
+        == (@step_from(level[..at], child) is some(step) and (step is :wildcard or step == segment))
+    }
+
     children = @nodes.at(id).children
     if children.get(:wildcard) is some(child) { next.push(child) }
     if segment is :literal(_) and children.get(segment) is some(child) { next.push(child) }
@@ -98,29 +211,65 @@ fn Trie.children_covering(self, level: [Id<Node>], segment: Segment) -> List<Id<
 
 // Returns the patterns that this one covers, which is among them if it's filed.
 pub fn Trie.patterns_covered_by(self, wide: Pattern) -> List<Pattern> {
+  claim every narrow: Pattern {
+    result.has(narrow) == (@has(narrow) and is_cover(wide, narrow))
+  }
+
   var found = List<Pattern>(), level: List<Id<Node>> = [@root]
-  for segment in wide.stem.value { level = @children_covered_by(level, segment) }
+  for depth, segment in wide.stem.value {
+    invariant @is_level_covered_by(level, wide.stem.value, depth)
+
+    level = @children_covered_by(level, segment)
+  }
 
   if not wide.has_remainder {
     @collect(level, has_remainder: false, edit found)
     return found
   }
 
+  spec var depth = wide.stem.size
   while not level.is_empty() {
+    invariant depth >= wide.stem.size and @is_level_covered_by(level, wide.stem.value, depth)
+    invariant every narrow: Pattern {
+      found.has(narrow) == (@has(narrow) and is_cover(wide, narrow) and narrow.stem.size < depth)
+    }
+
     @collect(level, has_remainder: true, edit found)
     @collect(level, has_remainder: false, edit found)
     level = @children_covered_by(level, :wildcard)
+    spec depth += 1
   }
 
+  proof @nothing_below(wide, depth)
   found
 }
 
 fn Trie.children_covered_by(self, level: [Id<Node>], segment: Segment) -> List<Id<Node>> {
+  proved require every id in level { @nodes.has(id) }
+  claim every id: Id<Node> {
+    result.has(id)
+      == (@step_from(level, id) is some(step) and (segment is :wildcard or step == segment))
+  }
+
   var next = List<Id<Node>>()
-  for id in level {
+  for at, id in level {
+    invariant every child: Id<Node> {
+      next.has(child)
+        == (@step_from(level[..at], child) is some(step)
+          and (segment is :wildcard or step == segment))
+    }
+
     children = @nodes.at(id).children
     match segment {
-      :wildcard => for _, child in children { next.push(child) }
+      :wildcard => for _, child in children {
+        invariant every other: Id<Node> {
+          next.has(other)
+            == (@step_from(level[..at], other) is not none
+              or (@step_from([id], other) is some(step) and not _rest.has(step)))
+        }
+
+        next.push(child)
+      }
       :literal(_) => if children.get(segment) is some(child) { next.push(child) }
     }
   }
@@ -130,6 +279,13 @@ fn Trie.children_covered_by(self, level: [Id<Node>], segment: Segment) -> List<I
 
 // Adds the patterns that these nodes hold, either with a remainder or without one.
 fn Trie.collect(self, level: [Id<Node>], has_remainder: Bool, edit found: List<Pattern>) {
+  proved require every id in level { @nodes.has(id) }
+  claim every pattern: Pattern {
+    found.has(pattern)
+      == ((old found).has(pattern)
+        or (pattern.has_remainder == has_remainder and any id in level { @holds(id, pattern) }))
+  }
+
   for id in level {
     if @nodes.at(id).get(has_remainder) is some(pattern) { found.push(pattern) }
   }

@@ -1,0 +1,80 @@
+// The definitions and lemmas that the trie's proofs use.
+
+part of trie
+
+spec fn Trie.is_at(self, id: Id<Node>, stem: [Segment]) -> Bool {
+  @nodes.get(id) is some(node) and node.stem == stem
+}
+
+spec fn Trie.holds(self, id: Id<Node>, pattern: Pattern) -> Bool {
+  @nodes.get(id) is some(node) and node.get(pattern.has_remainder) == pattern
+}
+
+// If a node is a child of one on this level, returns the segment that leads to it.
+spec fn Trie.step_from(self, level: [Id<Node>], id: Id<Node>) -> Segment? {
+  node = try @nodes.get(id)
+  if id != @root and node.parent is some(parent) and level.has(parent) {
+    node.stem[node.stem.size - 1]
+  } else {
+    none
+  }
+}
+
+// Whether a level has just the nodes at this depth whose stems cover the start of the narrow one.
+spec fn Trie.is_level_covering(self, level: [Id<Node>], narrow: [Segment], depth: Int) -> Bool {
+  every id: Id<Node> {
+    level.has(id)
+      == (@nodes.get(id) is some(node)
+        and node.stem.size == depth
+        and covers_up_to(node.stem, narrow, depth))
+  }
+}
+
+// Whether a level has just the nodes at this depth whose stems the wide one covers, as far as both
+// go.
+spec fn Trie.is_level_covered_by(self, level: [Id<Node>], wide: [Segment], depth: Int) -> Bool {
+  every id: Id<Node> {
+    level.has(id)
+      == (@nodes.get(id) is some(node)
+        and node.stem.size == depth
+        and covers_up_to(wide, node.stem, min(depth, wide.size)))
+  }
+}
+
+// Returns the node at this depth on the way from the root to another.
+spec fn Trie.ancestor(self, id: Id<Node>, depth: Int) -> Id<Node> {
+  require @nodes.has(id) and 0 <= depth <= @nodes.at(id).stem.size
+  decreases @nodes.at(id).stem.size
+  claim @is_at(result, @nodes.at(id).stem[..depth])
+
+  node = @nodes.at(id)
+  if node.stem.size > depth and node.parent is some(parent) { @ancestor(parent, depth) } else { id }
+}
+
+// The way to a filed pattern is never broken.
+proof fn Trie.needs_child(self, id: Id<Node>, pattern: Pattern, depth: Int) {
+  require 0 <= depth < pattern.stem.size and @is_at(id, pattern.stem[..depth])
+  claim if @has(pattern) { @nodes.at(id).children.has(pattern.stem[depth]) }
+
+  prove every home: Id<Node> {
+    if @holds(home, pattern) { @nodes.at(id).children.has(pattern.stem[depth]) }
+  } by {
+    prove @nodes.at(@ancestor(home, depth + 1)).parent == id
+  }
+}
+
+// Once a level is empty, there's nothing to find further down.
+proof fn Trie.nothing_below(self, wide: Pattern, depth: Int) {
+  require depth >= wide.stem.size and @is_level_covered_by([], wide.stem.value, depth)
+  claim every narrow: Pattern {
+    if @has(narrow) and is_cover(wide, narrow) { narrow.stem.size < depth }
+  }
+
+  prove every home: Id<Node>, narrow: Pattern {
+    if @holds(home, narrow) and is_cover(wide, narrow) { narrow.stem.size < depth }
+  } by {
+    prove if narrow.stem.size >= depth {
+      covers_up_to(wide.stem.value, @nodes.at(@ancestor(home, depth)).stem, wide.stem.size)
+    }
+  }
+}
