@@ -106,6 +106,8 @@ pub spec fn is_match(pattern: Pattern, topic: [[u8]]) -> Bool {
 
 // Whether one pattern covers another. proved.stet shows what that means for their topics.
 pub spec fn is_cover(wide: Pattern, narrow: Pattern) -> Bool {
+  opaque
+
   (if wide.has_remainder {
     narrow.stem.size >= wide.stem.size
   } else {
@@ -118,4 +120,16 @@ pub spec fn covers_up_to(wide: [Segment], narrow: [Segment], count: Int) -> Bool
   count <= wide.size
     and count <= narrow.size
     and every at in 0..count { wide[at] is :wildcard or wide[at] == narrow[at] }
+}
+
+// Covering is an order on patterns.
+pub proof fn cover_is_an_order() {
+  claim every a: Pattern { is_cover(a, a) }
+  claim every a: Pattern, b: Pattern {
+    if is_cover(a, b) and is_cover(b, a) { a == b }
+  }
+
+  claim every a: Pattern, b: Pattern, c: Pattern {
+    if is_cover(a, b) and is_cover(b, c) { is_cover(a, c) }
+  }
 }

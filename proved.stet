@@ -1,5 +1,5 @@
 // Laws about the package. This file is only here for its proofs, and users can't import it.
-import ./pattern { Pattern, Segment, is_cover, is_match }
+import ./pattern { Pattern, is_cover, is_match }
 
 // A pattern matches every topic of one that it covers.
 pub proof fn cover_keeps_topics(wide: Pattern, narrow: Pattern, topic: [[u8]]) {
@@ -31,14 +31,4 @@ spec fn missed_topic(wide: Pattern, narrow: Pattern) -> [[u8]] {
 spec fn missed_segment(wide: Pattern, narrow: Pattern, at: Int) -> [u8] {
   if narrow.stem.get(at) is some(:literal(text)) { return text }
   if wide.stem.get(at) is some(:literal(text)) and text.size == 0 { "x" } else { "" }
-}
-
-pub proof fn cover_is_transitive(a: Pattern, b: Pattern, c: Pattern) {
-  require is_cover(a, b), is_cover(b, c)
-  claim is_cover(a, c)
-}
-
-pub proof fn cover_is_never_mutual(a: Pattern, b: Pattern) {
-  require is_cover(a, b), is_cover(b, a)
-  claim a == b
 }

@@ -60,6 +60,8 @@ fn Node.is_unused(self) -> Bool {
 
 // Whether a pattern is filed.
 pub spec fn Trie.has(self, pattern: Pattern) -> Bool {
+  opaque
+
   any id: Id<Node> { @holds(id, pattern) }
 }
 
