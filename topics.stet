@@ -3,9 +3,9 @@
 
 pub module
 
-import ./cover { Cover }
+import ./cover { Cover, covering_matches_the_same_topics }
 import ./multimap { MultiMap }
-import ./pattern
+import ./pattern { is_cover, is_match }
 
 pub type Pattern = pattern.Pattern
 pub type PatternError = pattern.PatternError
@@ -18,6 +18,10 @@ pub type TopicIndex<S: Key + Copy + Owned> {
   subscribers: MultiMap<Pattern, S>,
   patterns: MultiMap<S, Pattern>,
 }
+  claim every pattern: Pattern { @cover.filed.has(pattern) == @subscribers.sets.has(pattern) }
+  claim every subscriber: S, pattern: Pattern {
+    @patterns.has(subscriber, pattern) == @subscribers.has(pattern, subscriber)
+  }
 
 // A subscriber that's interested in a topic, with each of its patterns that matched. A match comes
 // before those whose patterns cover its own, and is shared by all who have that pattern.
@@ -30,6 +34,8 @@ pub data Match {
 }
 
 pub fn TopicIndex.new() -> TopicIndex<S> {
+  claim every subscriber: S, pattern: Pattern { not result.is_subscribed(subscriber, pattern) }
+
   TopicIndex { cover: Cover.new(), subscribers: MultiMap.new(), patterns: MultiMap.new() }
 }
 
@@ -39,14 +45,50 @@ pub fn TopicIndex.is_subscribed(self, subscriber: S, pattern: Pattern) -> Bool {
 
 // Returns the patterns that a subscriber is filed under.
 pub fn TopicIndex.patterns_of(self, subscriber: S) -> List<Pattern> {
+  claim every pattern: Pattern { result.has(pattern) == @is_subscribed(subscriber, pattern) }
+
   if @patterns.sets.get(subscriber) is some(patterns) { patterns.keys() } else { [] }
 }
 
 // Returns the patterns that no other single pattern covers.
-pub fn TopicIndex.covering(self) -> read Set<Pattern> { @cover.covering }
+pub fn TopicIndex.covering(self) -> read Set<Pattern> {
+  claim every pattern: Pattern {
+    result.has(pattern)
+      == (@is_filed(pattern) and every wide: Pattern {
+        if @is_filed(wide) and is_cover(wide, pattern) { wide == pattern }
+      })
+  }
+
+  // A hub that forwards only these misses no topic, and gets none that nobody wants.
+  claim every topic: Text {
+    (any wide in result { is_match(wide, topic.parts('/')) })
+      == any pattern: Pattern { @is_filed(pattern) and is_match(pattern, topic.parts('/')) }
+  } by {
+    covering_matches_the_same_topics(@cover, topic.parts('/'))
+  }
+
+  prove every pattern: Pattern { @is_filed(pattern) == @cover.filed.has(pattern) } by {
+    prove if @subscribers.sets.get(pattern) is some(subscribers) {
+      @is_subscribed(subscribers.key_at(0), pattern)
+    }
+  }
+
+  @cover.covering
+}
+
+// Whether anyone is subscribed to a pattern.
+pub spec fn TopicIndex.is_filed(self, pattern: Pattern) -> Bool {
+  any subscriber: S { @is_subscribed(subscriber, pattern) }
+}
 
 // Files a subscriber under a pattern. Doing that a second time changes nothing.
 pub fn TopicIndex.subscribe(edit self, subscriber: S, pattern: Pattern) -> Change {
+  claim every s: S, p: Pattern {
+    @is_subscribed(s, p) == ((s == subscriber and p == pattern) or (old self).is_subscribed(s, p))
+  }
+
+  claim result.is_between((old self).covering(), @covering())
+
   is_new = not @subscribers.sets.has(pattern)
   @subscribers.add(pattern, subscriber)
   @patterns.add(subscriber, pattern)
@@ -55,6 +97,12 @@ pub fn TopicIndex.subscribe(edit self, subscriber: S, pattern: Pattern) -> Chang
 
 // Ends a subscription, if there is one. The pattern stays until its last subscriber has left.
 pub fn TopicIndex.unsubscribe(edit self, subscriber: S, pattern: Pattern) -> Change {
+  claim every s: S, p: Pattern {
+    @is_subscribed(s, p) == ((s != subscriber or p != pattern) and (old self).is_subscribed(s, p))
+  }
+
+  claim result.is_between((old self).covering(), @covering())
+
   @subscribers.remove(pattern, subscriber)
   @patterns.remove(subscriber, pattern)
   if @subscribers.sets.has(pattern) { Change {} } else { @cover.remove(pattern) }
@@ -63,8 +111,24 @@ pub fn TopicIndex.unsubscribe(edit self, subscriber: S, pattern: Pattern) -> Cha
 // Ends all of a subscriber's subscriptions as one change, so a pattern of its own that would be
 // uncovered partway through isn't reported.
 pub fn TopicIndex.unsubscribe_all(edit self, subscriber: S) -> Change {
+  claim every s: S, p: Pattern {
+    @is_subscribed(s, p) == (s != subscriber and (old self).is_subscribed(s, p))
+  }
+
+  claim result.is_between((old self).covering(), @covering())
+
   var change = Change {}
-  for pattern in @patterns_of(subscriber) { change.include(@unsubscribe(subscriber, pattern)) }
+  patterns = @patterns_of(subscriber)
+  for at, pattern in patterns {
+    invariant change.is_between((old self).covering(), @covering())
+    invariant every s: S, p: Pattern {
+      @is_subscribed(s, p)
+        == ((s != subscriber or not patterns[..at].has(p)) and (old self).is_subscribed(s, p))
+    }
+
+    change.include(@unsubscribe(subscriber, pattern))
+  }
+
   change
 }
 
