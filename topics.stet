@@ -134,17 +134,65 @@ pub fn TopicIndex.unsubscribe_all(edit self, subscriber: S) -> Change {
 
 // Returns each subscriber that has a pattern that matches the topic, once.
 pub fn TopicIndex.lookup(self, topic: Str) -> List<Recipient<S>> {
+  // Everyone who's interested is returned, with all of their patterns that match and no others.
+  claim every s: S, p: Pattern {
+    (any recipient in result {
+      recipient.subscriber == s and has_pattern(recipient.matches, p)
+    }) == (@is_subscribed(s, p) and is_match(p, topic.parts('/')))
+  }
+
+  claim every recipient in result { are_from(recipient.matches, topic.parts('/')) }
+
+  // Nobody is returned twice.
+  claim every j in 0..result.size {
+    every i in 0..j { result[i].subscriber != result[j].subscriber }
+  }
+
   segments = topic.split('/').list()
+  patterns = @cover.filed.patterns_covering(Pattern.of_topic(topic))
   var matches_of = Map<S, List<Frozen<Match>>>()
-  for pattern in @cover.filed.patterns_covering(Pattern.of_topic(topic)) {
+  for at, pattern in patterns {
+    invariant every _, matches in matches_of { are_from(matches, topic.parts('/')) }
+    invariant every s: S, p: Pattern {
+      is_listed(matches_of, s, p) == (@is_subscribed(s, p) and patterns[..at].has(p))
+    }
+
+    prove patterns.has(pattern)
     found = Frozen.of(Match.of(pattern, segments))
-    for subscriber in @subscribers.sets[pattern] {
-      matches_of.get_or_insert(subscriber, []).push(found)
+    hand_out(edit matches_of, @subscribers.sets[pattern], found)
+  }
+
+  into_recipients(matches_of)
+}
+
+fn hand_out<S: Key + Copy + Owned>(
+  edit matches_of: Map<S, List<Frozen<Match>>>,
+  subscribers: Set<S>,
+  found: Frozen<Match>,
+) {
+  claim every s: S {
+    if subscribers.has(s) {
+      matches_of.get(s) is some(matches) and matches == ((old matches_of).get(s) else []) + [found]
+    } else {
+      matches_of.get(s) == (old matches_of).get(s)
     }
   }
 
+  for subscriber in subscribers { matches_of.get_or_insert(subscriber, []).push(found) }
+}
+
+// Moves the lists, where `map` would copy each one.
+fn into_recipients<S: Key + Copy + Owned>(
+  take matches_of: Map<S, List<Frozen<Match>>>,
+) -> List<Recipient<S>> {
+  claim result == (old matches_of).entry_list()
+    .map(entry => Recipient { subscriber: entry.key, matches: entry.value })
+
   var recipients = List<Recipient<S>>()
-  for (subscriber, matches) in take matches_of.into_list() {
+  for at, (subscriber, matches) in take matches_of.into_list() {
+    invariant recipients == (old matches_of).entry_list()[..at]
+      .map(entry => Recipient { subscriber: entry.key, matches: entry.value })
+
     recipients.push(Recipient { subscriber, matches })
   }
 
@@ -152,10 +200,43 @@ pub fn TopicIndex.lookup(self, topic: Str) -> List<Recipient<S>> {
 }
 
 fn Match.of(pattern: Pattern, topic: [Str]) -> Match {
+  proved require pattern.stem.size <= topic.size
+  claim result.pattern == pattern and result.is_from(topic)
+
   var captures = List<Text>()
   for at, segment in pattern.stem.value {
+    invariant captures == wildcard_positions(pattern, at).map(position => topic[position])
+
     if segment is :wildcard { captures.push(topic[at]) }
   }
 
   Match { pattern, captures, remainder: topic[pattern.stem.size..].map(segment => Text(segment)) }
+}
+
+// Whether a match holds the segments of this topic that its wildcards stand for.
+pub spec fn Match.is_from(self, topic: [[u8]]) -> Bool {
+  @pattern.stem.size <= topic.size
+    and @captures
+      == wildcard_positions(@pattern, @pattern.stem.size).map(position => topic[position])
+    and @remainder == topic[@pattern.stem.size..]
+}
+
+spec fn wildcard_positions(pattern: Pattern, count: Int) -> [Int] {
+  range_list(0, count).filter(at => pattern.stem.get(at) is some(:wildcard))
+}
+
+spec fn are_from(matches: [Frozen<Match>], topic: [[u8]]) -> Bool {
+  matches.size > 0 and every found in matches { found.value.is_from(topic) }
+}
+
+spec fn has_pattern(matches: [Frozen<Match>], pattern: Pattern) -> Bool {
+  any found in matches { found.pattern == pattern }
+}
+
+spec fn is_listed<S: Key + Copy + Owned>(
+  matches_of: Map<S, List<Frozen<Match>>>,
+  subscriber: S,
+  pattern: Pattern,
+) -> Bool {
+  matches_of.get(subscriber) is some(matches) and has_pattern(matches, pattern)
 }
