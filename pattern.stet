@@ -11,7 +11,7 @@ pub type Pattern { pub readonly stem: Frozen<List<Segment>>, pub readonly has_re
 Pattern is Equal
 
 // Why a text isn't a pattern. The number is the faulty segment's position, counted from 0.
-pub type PatternError = wildcard_inside_segment(Int) | remainder_not_last(Int)
+pub type PatternError = wildcard_inside_segment(Size) | remainder_not_last(Size)
 
 PatternError is Shown {
   fn text(self) -> Text {
@@ -24,9 +24,17 @@ PatternError is Shown {
 
 // Reads segments separated by `/`, where `+` is any one segment and a final `#` is any remainder.
 pub fn Pattern.parse(text: Str) -> Pattern fails PatternError {
+  spec parts = text.parts('/')
+
+  claim succeeds == every at, part in parts { is_allowed(part, at == parts.size - 1) }
+  claim if succeeds { spells(parts, result.stem.value, result.has_remainder) }
+
   var stem = List<Segment>(), has_remainder = false
-  for part in text.split('/') {
-    if has_remainder { fail :remainder_not_last(stem.size) }
+  for at, part in text.split('/').list() {
+    invariant spells(parts[..at], stem, has_remainder)
+    invariant every earlier in 0..at { is_allowed(parts[earlier], earlier == at - 1) }
+
+    if has_remainder { fail :remainder_not_last(at - 1) }
 
     if part == "#" {
       has_remainder = true
@@ -34,7 +42,7 @@ pub fn Pattern.parse(text: Str) -> Pattern fails PatternError {
       stem.push(:wildcard)
     } else if part.has('+') or part.has('#') {
       // Taken as a literal, a slip such as "floor#" would silently miss its messages.
-      fail :wildcard_inside_segment(stem.size)
+      fail :wildcard_inside_segment(at)
     } else {
       stem.push(:literal(part))
     }
@@ -91,6 +99,23 @@ internal fn Pattern.of_topic(topic: Str) -> Pattern {
 }
 
 // The package's claims are written in terms of these definitions, which are never compiled.
+
+// Whether a pattern's text may have this part.
+spec fn is_allowed(part: [u8], is_last: Bool) -> Bool {
+  part == "+" or (part == "#" and is_last) or not (part.has('+') or part.has('#'))
+}
+
+// Whether these parts of a text are how a pattern is written.
+spec fn spells(parts: [[u8]], stem: [Segment], has_remainder: Bool) -> Bool {
+  parts.size == stem.size + Int(has_remainder)
+    and (not has_remainder or parts[stem.size] == "#")
+    and every at, segment in stem {
+      match segment {
+        :wildcard => parts[at] == "+"
+        :literal(text) => parts[at] == text and text != "+" and text != "#"
+      }
+    }
+}
 
 // Whether a pattern matches the topic that has these segments.
 pub spec fn is_match(pattern: Pattern, topic: [[u8]]) -> Bool {

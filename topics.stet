@@ -3,6 +3,9 @@
 
 pub module
 
+// A panic partway through a change could take a whole hub down.
+must only panic explicitly
+
 import ./cover { Cover, covering_matches_the_same_topics }
 import ./multimap { MultiMap }
 import ./pattern { is_cover, is_match }
