@@ -3,8 +3,9 @@
 
 pub module
 
-// A panic partway through a change could take a whole hub down.
+// A panic or an endless loop could take a whole hub down.
 must only panic explicitly
+must terminate
 
 import ./cover { Cover, covering_matches_the_same_topics }
 import ./multimap { MultiMap }

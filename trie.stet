@@ -231,11 +231,13 @@ pub fn Trie.patterns_covered_by(self, wide: Pattern) -> List<Pattern> {
 
   spec var depth = wide.stem.size
   while not level.is_empty() {
+    decreases @depth_limit() + 1 - depth
     invariant depth >= wide.stem.size and @is_level_covered_by(level, wide.stem.value, depth)
     invariant every narrow: Pattern {
       found.has(narrow) == (@has(narrow) and is_cover(wide, narrow) and narrow.stem.size < depth)
     }
 
+    prove level.has(level[0]) and depth <= @depth_limit()
     @collect(level, has_remainder: true, edit found)
     @collect(level, has_remainder: false, edit found)
     level = @children_covered_by(level, :wildcard)

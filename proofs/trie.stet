@@ -41,6 +41,15 @@ spec fn Trie.is_level_covered_by(self, level: [Id<Node>], wide: [Segment], depth
   }
 }
 
+// No node is deeper than this, so a search that keeps going down comes to an end.
+spec fn Trie.depth_limit(self) -> Int {
+  claim every id: Id<Node> {
+    if @nodes.get(id) is some(node) { node.stem.size <= result }
+  }
+
+  @nodes.values.sum(node => node.stem.size)
+}
+
 // Returns the node at this depth on the way from the root to another.
 spec fn Trie.ancestor(self, id: Id<Node>, depth: Int) -> Id<Node> {
   require @nodes.has(id) and 0 <= depth <= @nodes.at(id).stem.size
