@@ -114,9 +114,7 @@ pub fn Cover.remove(edit self, pattern: Pattern) -> Change {
 fn has_cover(filed: Trie, pattern: Pattern) -> Bool {
   claim result == is_covered(filed, pattern)
 
-  wider = filed.patterns_covering(pattern)
-  prove if wider.first() is some(wide) { wider.has(wide) }
-  not wider.is_empty()
+  not filed.patterns_covering(pattern).is_empty()
 }
 
 fn has_no_other_cover(filed: Trie, pattern: Pattern) -> Bool {

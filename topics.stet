@@ -193,10 +193,7 @@ fn into_recipients<S: Key + Copy + Owned>(
     .map(entry => Recipient { subscriber: entry.key, matches: entry.value })
 
   var recipients = List<Recipient<S>>()
-  for at, (subscriber, matches) in take matches_of.into_list() {
-    invariant recipients == (old matches_of).entry_list()[..at]
-      .map(entry => Recipient { subscriber: entry.key, matches: entry.value })
-
+  for (subscriber, matches) in take matches_of.into_list() {
     recipients.push(Recipient { subscriber, matches })
   }
 

@@ -79,7 +79,6 @@ pub fn Trie.add(edit self, pattern: Pattern) {
   var id = @root
   for depth, segment in pattern.stem.value {
     invariant @nodes.has(id) and @nodes.at(id).stem == pattern.stem[..depth]
-    invariant every other: Pattern { @has(other) == (old self).has(other) }
 
     id = @nodes.at(id).children.get(segment) else @add_child(id, segment)
   }
@@ -101,6 +100,12 @@ fn Trie.put(edit self, id: Id<Node>, pattern: Pattern, is_filed: Bool) {
 
   @nodes.at(id).put(pattern.has_remainder, if is_filed { pattern } else { none })
   prove @holds(id, pattern) == is_filed
+
+  // No other node can hold it, since a stem has only one.
+  prove every at: Id<Node> {
+    if @holds(at, pattern) { at == id }
+  }
+
   prove every at: Id<Node>, other: Pattern {
     other == pattern or @holds(at, other) == (old self).holds(at, other)
   }
@@ -142,7 +147,6 @@ pub fn Trie.remove(edit self, pattern: Pattern) {
   for depth, parent in reverse ancestors {
     invariant @is_at(id, pattern.stem[..depth])
     invariant every at in 0..depth { @is_at(ancestors[at], pattern.stem[..at]) }
-    invariant every other: Pattern { @has(other) == (other != pattern and (old self).has(other)) }
 
     if not @nodes.at(id).is_unused() { return }
     @remove_child(parent, pattern.stem[depth], id)
