@@ -18,3 +18,16 @@ SPEC.md leaves these open. Each has the answer that the package gives today.
    those misses no message, and gets none that nobody wants.
 6. Every change reports exactly which covering patterns appeared and which disappeared.
 7. One subscriber's change never touches another's subscriptions.
+
+## Other rules
+- Subscribing a second time, or ending a subscription that doesn't exist, changes nothing and returns
+  an empty change. Subscriptions aren't counted, so one `unsubscribe` ends a repeated one.
+- Any text is a topic. The empty text is one empty segment, and `a/` is two segments.
+- In a topic, `+` and `#` are ordinary characters. A pattern can't name a segment that has one, so
+  only a wildcard matches it.
+- A topic that starts with `$` is like any other. MQTT hides those from a leading wildcard, so a hub
+  with an MQTT source should keep its `$` patterns in an index of their own.
+- Of a recipient's matches, the one with more segments before any `#` comes first, then one without
+  a `#`, and then the one whose literals are further left. So a pattern comes before its covers.
+- Recipients, and the patterns in a set or from `patterns_of`, come in no promised order.
+- A `PatternError` holds the faulty segment's position counted from 0, and its message counts from 1.

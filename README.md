@@ -1,3 +1,93 @@
 # topics
 
-A wildcard topic index for a message hub, as a Stet package. SPEC.md says what it's for.
+A wildcard topic index for a message hub, as a Stet package. It files subscribers under patterns in a
+trie, finds everyone who's interested in a topic, and keeps the *covering patterns*: those that no
+other single pattern covers, which are all that a hub has to forward to its upstream source.
+
+Add it to your program with `stet add PATH_TO_THIS_FOLDER hub/topics`, and then:
+
+```stet
+import hub/topics { Pattern, TopicIndex }
+
+fn main() {
+  var index = TopicIndex<Text>.new()
+  for (name, text) in [("heating", "hq/+/temperature"), ("archive", "hq/#")] {
+    change = index.subscribe(name, Pattern.parse(text))
+
+    // Start the new patterns before you stop the old ones, so that no message is missed in between.
+    for pattern in change.appeared { Console.print("start {pattern}") }
+    for pattern in change.disappeared { Console.print("stop {pattern}") }
+  }
+
+  for recipient in index.lookup("hq/3/temperature") {
+    best = recipient.matches[0]
+    Console.print("{recipient.subscriber}: {best.captures} {best.remainder}")
+  }
+}
+```
+```text
+start hq/+/temperature
+start hq/#
+stop hq/+/temperature
+heating: ["3"] []
+archive: [] ["3", "temperature"]
+```
+
+demo/main.stet is a slightly larger hub.
+
+## Patterns
+Topics and patterns are segments separated by `/`. There's no limit on their length or number.
+
+| In a pattern | Matches |
+|-|-|
+| `boiler` | Just that segment, byte for byte. A segment may be empty. |
+| `+` | Any one segment. |
+| `#`, only at the end | Any remainder, even none: `hq/#` matches `hq` and `hq/3/smoke`. |
+
+One pattern covers another if it matches every topic that the other does. Only `#` and `+/#` match
+the very same topics, and there `#` counts as the cover.
+
+## Calls
+A subscriber is any value that can be a Map's key and owns its data, such as an Int or a Text.
+
+| Call | What it does |
+|-|-|
+| `Pattern.parse(text)` | Reads a pattern. It fails with a `PatternError` for one like `a/#/b` or `floor+`. |
+| `pattern.matches(topic)`, `pattern.covers(other)` | Test one pattern, with no index. |
+| `index.subscribe(subscriber, pattern)` | Files a subscription, and returns a `Change`. |
+| `index.unsubscribe(subscriber, pattern)` | Ends one, and returns a `Change`. |
+| `index.unsubscribe_all(subscriber)` | Ends all of a subscriber's, and returns the net `Change`. |
+| `index.lookup(topic)` | Returns a `Recipient` for each interested subscriber. |
+| `index.covering()` | Returns the set of covering patterns. |
+| `index.is_subscribed(subscriber, pattern)`, `index.patterns_of(subscriber)` | Say what's filed. |
+
+A `Change` has the sets of covering patterns that `appeared` and `disappeared`. A `Recipient` has the
+`subscriber`, and its `matches`: one for each of its patterns that matched, the most specific first.
+Each has the `pattern`, the `captures` of its `+`s, and the `remainder` that its `#` matched.
+
+## Speed
+A lookup follows only the branches that fit its topic. A change costs about the same, unless its own
+pattern starts or stops being a covering one. Then it also visits each branch that the pattern's
+wildcards reach, so the cost of `#` or `+/+/smoke` grows with the index.
+
+bench/main.stet times an index of a million subscriptions, which peaks at 750 MB. On one core, a
+lookup took about 2 µs plus 0.05 µs for each recipient, and filing or removing a literal pattern 3 µs.
+`+/+/sensor` took 30 ms to cover 10,000 patterns, and `#` took 3 s to cover all million.
+
+## What's proved
+- A lookup returns everyone who has a matching pattern, nobody else, and nobody twice. Each comes
+  with just its patterns that match, and the segments that their wildcards stood for.
+- A change adds or ends just the subscriptions that it names.
+- The covering patterns are exactly the filed ones that no other covers, and together they match the
+  same topics as all the filed patterns.
+- Each `Change` is exactly the difference between the covering patterns before and after the call.
+- `covers` is true just when one pattern matches all of the other's topics, apart from the tie above.
+- `parse` accepts just the texts whose wildcards are whole segments, with any `#` last, and returns
+  the pattern that the text spells.
+- No index, sum or lookup in the package's own code can panic, and all of its loops end.
+
+The proofs of the index are checked with Int subscribers.
+
+These are only tested: the order of a recipient's matches and that none is repeated, which error
+`parse` gives, how a pattern prints, and that a removal frees what it no longer needs. The tests also
+compare the index with a plain model (model.tests) on generated changes.
