@@ -78,6 +78,7 @@ lookup took about 2 µs plus 0.05 µs for each recipient, and filing or removing
 - A lookup returns everyone who has a matching pattern, nobody else, and nobody twice. Each comes
   with just its patterns that match, and the segments that their wildcards stood for.
 - A change adds or ends just the subscriptions that it names.
+- `patterns_of` lists just the subscriber's patterns, each once.
 - The covering patterns are exactly the filed ones that no other covers, and together they match the
   same topics as all the filed patterns.
 - Each `Change` is exactly the difference between the covering patterns before and after the call.

@@ -47,9 +47,10 @@ pub fn TopicIndex.is_subscribed(self, subscriber: S, pattern: Pattern) -> Bool {
   @subscribers.has(pattern, subscriber)
 }
 
-// Returns the patterns that a subscriber is filed under.
+// Returns the patterns that a subscriber is filed under, each once.
 pub fn TopicIndex.patterns_of(self, subscriber: S) -> List<Pattern> {
   claim every pattern: Pattern { result.has(pattern) == @is_subscribed(subscriber, pattern) }
+  claim result.all_distinct(pattern => pattern)
 
   if @patterns.sets.get(subscriber) is some(patterns) { patterns.keys() } else { [] }
 }

@@ -39,6 +39,11 @@ test "a pattern stays until its last subscriber has left" {
   expect index.lookup("a/b").is_empty() and index.covering().is_empty()
 }
 
+test "a subscriber's patterns are each listed once" {
+  index = index_of([("ann", "a/+"), ("bo", "a/+"), ("ann", "#"), ("ann", "a/+"), ("bo", "b")])
+  expect index.patterns_of("ann").map(pattern => pattern.text()).sorted() == ["#", "a/+"]
+}
+
 test "leaving altogether reports only the net change" {
   var index = index_of([("ann", "#"), ("ann", "a/#"), ("ann", "b"), ("bo", "a/x"), ("bo", "b")])
   change = index.unsubscribe_all("ann")
@@ -116,6 +121,10 @@ test "lookups agree with trying every subscription" (steps: List<Step>) {
       expect index.is_subscribed(name, Pattern.parse(text)) == filed.has((name, text))
       expect index.patterns_of(name).has(Pattern.parse(text)) == filed.has((name, text))
     }
+  }
+
+  for name in Name.all {
+    expect index.patterns_of(name).size == filed.count(((other, _)) => other == name)
   }
 
   for topic in model.topics {
