@@ -85,10 +85,11 @@ lookup took about 2 µs plus 0.05 µs for each recipient, and filing or removing
 - `covers` is true just when one pattern matches all of the other's topics, apart from the tie above.
 - `parse` accepts just the texts whose wildcards are whole segments, with any `#` last, and returns
   the pattern that the text spells.
+- A pattern prints as the very text that it was parsed from, so parsing that gives the same pattern.
 - No index, sum or lookup in the package's own code can panic, and all of its loops end.
 
 The proofs of the index are checked with Int subscribers.
 
 These are only tested: the order of a recipient's matches and that none is repeated, which error
-`parse` gives, how a pattern prints, and that a removal frees what it no longer needs. The tests also
+`parse` gives, and that a removal frees what it no longer needs. The tests also
 compare the index with a plain model (model.tests) on generated changes.

@@ -54,6 +54,8 @@ pub fn Pattern.parse(text: Str) -> Pattern fails PatternError {
 Pattern is Shown {
   // Returns the text that the pattern was parsed from.
   fn text(self) -> Text {
+    claim result == written_parts(self).join("/")
+
     var parts = @stem.map(segment => segment.spelling())
     if @has_remainder { parts.push("#") }
     parts.join("/")
@@ -115,6 +117,16 @@ spec fn spells(parts: [[u8]], stem: [Segment], has_remainder: Bool) -> Bool {
         :literal(text) => parts[at] == text and text != "+" and text != "#"
       }
     }
+}
+
+// The parts of a pattern's text, which go between its slashes.
+pub spec fn written_parts(pattern: Pattern) -> [[u8]] {
+  pattern.stem.map(segment => written_segment(segment))
+    + if pattern.has_remainder { ["#"] } else { [] }
+}
+
+spec fn written_segment(segment: Segment) -> [u8] {
+  if segment is :literal(text) { text } else { "+" }
 }
 
 // Whether a pattern matches the topic that has these segments.

@@ -20,6 +20,12 @@ test "any text is refused or prints as it was written" (text: Text) {
   expect pattern.text() == text
 }
 
+test "a literal is printed byte for byte, wherever it stands" {
+  literal = each("Ab", " ", "\t\n", "\0", "\"\\", "\{x}", "%2F", "..", "$SYS", "e\u{301}", "🔥")
+  text = each("{literal}", "+/{literal}/#", "{literal}//{literal}", literal.repeat(1000))
+  expect "{Pattern.parse(text)}" == text
+}
+
 test "a wildcard has to be a whole segment" {
   expect Pattern.parse(
     each("a/b+", "a/+b", "a/b#", "a/##", "+/++/c")

@@ -1,5 +1,23 @@
 // Laws about the package. This file is only here for its proofs, and users can't import it.
-import ./pattern { Pattern, is_cover, is_match }
+import ./pattern { Pattern, is_cover, is_match, written_parts }
+
+// A pattern prints as the very text that it was parsed from, and callers can't make one any other
+// way.
+pub proof fn prints_as_written(text: Str) {
+  claim if Pattern.parse(text) returns pattern { pattern.text() == text }
+
+  if Pattern.parse(text) returns pattern {
+    prove written_parts(pattern) == text.parts('/')
+    parts_rejoin(text, text.parts('/'), "/")
+  }
+}
+
+// A source that's sent a pattern's text accepts it, and reads the same pattern from it.
+pub proof fn source_reads_the_same_pattern(text: Str) {
+  claim if Pattern.parse(text) returns pattern { Pattern.parse("{pattern}") == pattern }
+
+  prints_as_written(text)
+}
 
 // A pattern matches every topic of one that it covers.
 pub proof fn cover_keeps_topics(wide: Pattern, narrow: Pattern, topic: [[u8]]) {
