@@ -77,6 +77,8 @@ lookup took about 2 µs plus 0.05 µs for each recipient, and filing or removing
 ## What's proved
 - A lookup returns everyone who has a matching pattern, nobody else, and nobody twice. Each comes
   with just its patterns that match, and the segments that their wildcards stood for.
+- A recipient's matches come in the order that NOTES.md gives. None repeats, and none comes after
+  one whose pattern covers its own.
 - A change adds or ends just the subscriptions that it names.
 - `patterns_of` lists just the subscriber's patterns, each once.
 - The covering patterns are exactly the filed ones that no other covers, and together they match the
@@ -90,6 +92,5 @@ lookup took about 2 µs plus 0.05 µs for each recipient, and filing or removing
 
 The proofs of the index are checked with Int subscribers.
 
-These are only tested: the order of a recipient's matches and that none is repeated, which error
-`parse` gives, and that a removal frees what it no longer needs. The tests also
+These are only tested: which error `parse` gives, and that a removal frees what it no longer needs. The tests also
 compare the index with a plain model (model.tests) on generated changes.

@@ -16,6 +16,14 @@ pub fn captures(pattern: Str, topic: Str) -> (List<Text>, List<Text>)? {
 
 pub fn matches(pattern: Str, topic: Str) -> Bool { captures(pattern, topic) is not none }
 
+// Sorts the patterns that match one topic, by the rule in NOTES.md.
+pub fn most_specific_first(matching: [Text]) -> List<Text> {
+  matching.sorted_by(pattern => {
+    stem = pattern.split('/').filter(part => part != "#")
+    (-stem.size, pattern.ends_with("#"), stem.map(part => part == "+"))
+  })
+}
+
 // Every text of one to `longest` segments from an alphabet.
 fn texts(alphabet: [Text], longest: Int) -> List<Text> {
   if longest == 1 { return copy alphabet }

@@ -159,6 +159,38 @@ pub spec fn covers_up_to(wide: [Segment], narrow: [Segment], count: Int) -> Bool
     and every at in 0..count { wide[at] is :wildcard or wide[at] == narrow[at] }
 }
 
+// Whether one pattern comes before another among a recipient's matches. It does if it has more
+// segments before any `#`, or else if it alone has no `#`, or else if its literals are further
+// left.
+pub spec fn is_more_specific(first: Pattern, second: Pattern) -> Bool {
+  if first.stem.size != second.stem.size { return first.stem.size > second.stem.size }
+  if first.has_remainder != second.has_remainder { return second.has_remainder }
+  has_earlier_literal(first.stem, second.stem)
+}
+
+// Whether, at the first place where two stems differ, one has a literal and the other a wildcard.
+pub spec fn has_earlier_literal(first: [Segment], second: [Segment]) -> Bool {
+  opaque
+
+  any at in 0..min(first.size, second.size) {
+    first[..at] == second[..at] and first[at] is :literal(_) and second[at] is :wildcard
+  }
+}
+
+// Whether each pattern is more specific than all that come after it.
+pub spec fn is_most_specific_first(patterns: [Pattern]) -> Bool {
+  every j in 0..patterns.size {
+    every i in 0..j { is_more_specific(patterns[i], patterns[j]) }
+  }
+}
+
+// A pattern never comes after one that covers it. Each covers itself, so none comes twice.
+pub proof fn no_cover_comes_first() {
+  claim every first: Pattern, second: Pattern {
+    if is_more_specific(first, second) { not is_cover(first, second) and first != second }
+  }
+}
+
 // Covering is an order on patterns.
 pub proof fn cover_is_an_order() {
   claim every a: Pattern { is_cover(a, a) }

@@ -9,7 +9,7 @@ must terminate
 
 import ./cover { Cover, covering_matches_the_same_topics }
 import ./multimap { MultiMap }
-import ./pattern { is_cover, is_match }
+import ./pattern { is_cover, is_match, is_more_specific, no_cover_comes_first }
 
 pub type Pattern = pattern.Pattern
 pub type PatternError = pattern.PatternError
@@ -27,8 +27,8 @@ pub type TopicIndex<S: Key + Copy + Owned> {
     @patterns.has(subscriber, pattern) == @subscribers.has(pattern, subscriber)
   }
 
-// A subscriber that's interested in a topic, with each of its patterns that matched. A match comes
-// before those whose patterns cover its own, and is shared by all who have that pattern.
+// A subscriber that's interested in a topic, with each of its patterns that matched, the most
+// specific first. A match is shared by all who have that pattern.
 pub data Recipient<S: Owned> { subscriber: S, matches: List<Frozen<Match>> }
 
 pub data Match {
@@ -153,6 +153,21 @@ pub fn TopicIndex.lookup(self, topic: Str) -> List<Recipient<S>> {
     every i in 0..j { result[i].subscriber != result[j].subscriber }
   }
 
+  claim every recipient in result { are_in_order(recipient.matches) }
+
+  // No match repeats, and a caller who takes the first never gets a catch-all in place of a
+  // narrower pattern.
+  claim every recipient in result {
+    every j in 0..recipient.matches.size {
+      every i in 0..j {
+        recipient.matches[i].pattern != recipient.matches[j].pattern
+          and not is_cover(recipient.matches[i].pattern, recipient.matches[j].pattern)
+      }
+    }
+  } by {
+    no_cover_comes_first()
+  }
+
   segments = topic.split('/').list()
   patterns = @cover.filed.patterns_covering(Pattern.of_topic(topic))
   var matches_of = Map<S, List<Frozen<Match>>>()
@@ -162,7 +177,10 @@ pub fn TopicIndex.lookup(self, topic: Str) -> List<Recipient<S>> {
       is_listed(matches_of, s, p) == (@is_subscribed(s, p) and patterns[..at].has(p))
     }
 
+    invariant every _, matches in matches_of { are_in_order(matches) }
+
     prove patterns.has(pattern)
+    prove every earlier in patterns[..at] { is_more_specific(earlier, pattern) }
     found = Frozen.of(Match.of(pattern, segments))
     hand_out(edit matches_of, @subscribers.sets[pattern], found)
   }
@@ -229,6 +247,12 @@ spec fn wildcard_positions(pattern: Pattern, count: Int) -> [Int] {
 
 spec fn are_from(matches: [Frozen<Match>], topic: [[u8]]) -> Bool {
   matches.size > 0 and every found in matches { found.value.is_from(topic) }
+}
+
+spec fn are_in_order(matches: [Frozen<Match>]) -> Bool {
+  every j in 0..matches.size {
+    every i in 0..j { is_more_specific(matches[i].pattern, matches[j].pattern) }
+  }
 }
 
 spec fn has_pattern(matches: [Frozen<Match>], pattern: Pattern) -> Bool {

@@ -29,6 +29,28 @@ test "a subscriber is returned once, with its most specific match first" {
   expect recipients[0].matches.map(found => found.pattern.text()) == ["a/b", "a/+", "#"]
 }
 
+test "a longer stem comes first, then one without a remainder, then the leftmost literal" {
+  order: List<Text> = ["a/b/c", "a/+/+", "+/b/c", "+/+/+", "a/b/c/#", "a/b/#", "+/+/#", "a/#", "#"]
+  filed = if each(true, false) { order } else { order.reversed() }
+  index = index_of(filed.map(text => ("ann", text)))
+  expect index.lookup("a/b/c")[0].matches.map(found => found.pattern.text()) == order
+}
+
+test "every pattern that can match a topic is returned in order" {
+  topic: Text = each("a", "/", "a/a/a", "a/b/c/d", "a//b/a/c/")
+  var stems: List<Text> = [""], texts: List<Text> = ["#"]
+  for segment in topic.split('/') {
+    stems = stems.flat_map(stem => ["{stem}{segment}/", "{stem}+/"])
+    texts.append(stems.map(stem => "{stem}#"))
+  }
+
+  texts.append(stems.map(stem => Text(stem.trim_suffix("/"))))
+  filed = if each(true, false) { texts } else { texts.reversed() }
+  index = index_of(filed.map(text => ("ann", text)))
+  expect index.lookup(topic)[0].matches.map(found => found.pattern.text())
+    == model.most_specific_first(texts)
+}
+
 test "a pattern stays until its last subscriber has left" {
   var index = index_of([("ann", "a/+"), ("bo", "a/+"), ("bo", "a/+")])
   pattern = Pattern.parse("a/+")
@@ -135,6 +157,8 @@ test "lookups agree with trying every subscription" (steps: List<Step>) {
 
     var returned = Subscriptions()
     for recipient in recipients {
+      texts = recipient.matches.map(found => found.pattern.text())
+      expect texts == model.most_specific_first(texts)
       for at, found in recipient.matches {
         text = found.pattern.text()
         returned.add((recipient.subscriber, text))

@@ -4,7 +4,10 @@
 part proofs/trie
 
 import idmap { Id, IdMap }
-import ./pattern { Pattern, Segment, covers_up_to, is_cover }
+import ./pattern {
+  Pattern, Segment, covers_up_to, has_earlier_literal, is_cover, is_more_specific,
+  is_most_specific_first,
+}
 
 // The nodes are linked by ids, and walked a level at a time, so that no topic or pattern is deep
 // enough to overflow the stack.
@@ -174,6 +177,7 @@ fn Trie.remove_child(edit self, parent: Id<Node>, segment: Segment, child: Id<No
 // stems come first, then one without a remainder, and then the one whose literals are further left.
 pub fn Trie.patterns_covering(self, narrow: Pattern) -> List<Pattern> {
   claim every wide: Pattern { result.has(wide) == (@has(wide) and is_cover(wide, narrow)) }
+  claim is_most_specific_first(result)
 
   // The search finds them in the opposite order.
   var found = List<Pattern>(), level: List<Id<Node>> = [@root]
@@ -182,6 +186,8 @@ pub fn Trie.patterns_covering(self, narrow: Pattern) -> List<Pattern> {
     invariant every wide: Pattern {
       found.has(wide) == (@has(wide) and is_cover(wide, narrow) and wide.stem.size < depth)
     }
+
+    invariant @is_in_order(level) and is_most_specific_last(found)
 
     @collect(level, has_remainder: true, edit found)
     level = @children_covering(level, segment)
@@ -200,6 +206,8 @@ fn Trie.children_covering(self, level: [Id<Node>], segment: Segment) -> List<Id<
       == (@step_from(level, id) is some(step) and (step is :wildcard or step == segment))
   }
 
+  claim if @is_in_order(level) { @is_in_order(result) }
+
   var next = List<Id<Node>>()
   for at, id in level {
     invariant every child: Id<Node> {
@@ -207,6 +215,14 @@ fn Trie.children_covering(self, level: [Id<Node>], segment: Segment) -> List<Id<
         == (@step_from(level[..at], child) is some(step) and (step is :wildcard or step == segment))
     }
 
+    invariant if @is_in_order(level) { @is_in_order(next) }
+    invariant if @is_in_order(level) {
+      every child in next {
+        every later in at..level.size { @goes_before(child, level[later]) }
+      }
+    }
+
+    proof @children_keep_order(id)
     children = @nodes.at(id).children
     if children.get(:wildcard) is some(child) { next.push(child) }
     if segment is :literal(_) and children.get(segment) is some(child) { next.push(child) }
@@ -294,7 +310,21 @@ fn Trie.collect(self, level: [Id<Node>], has_remainder: Bool, edit found: List<P
         or (pattern.has_remainder == has_remainder and any id in level { @holds(id, pattern) }))
   }
 
-  for id in level {
+  spec keeps_order = @can_follow(old found, level, has_remainder)
+  claim if keeps_order { is_most_specific_last(found) }
+
+  for at, id in level {
+    invariant if keeps_order { is_most_specific_last(found) }
+    invariant if keeps_order {
+      every earlier in found {
+        every later in at..level.size {
+          if @nodes.at(level[later]).get(has_remainder) is some(pattern) {
+            is_more_specific(pattern, earlier)
+          }
+        }
+      }
+    }
+
     if @nodes.at(id).get(has_remainder) is some(pattern) { found.push(pattern) }
   }
 }

@@ -41,6 +41,60 @@ spec fn Trie.is_level_covered_by(self, level: [Id<Node>], wide: [Segment], depth
   }
 }
 
+// Whether the search for covering patterns takes one node before another.
+spec fn Trie.goes_before(self, a: Id<Node>, b: Id<Node>) -> Bool {
+  @nodes.get(a) is some(first)
+    and @nodes.get(b) is some(second)
+    and has_earlier_literal(second.stem, first.stem)
+}
+
+spec fn Trie.is_in_order(self, level: [Id<Node>]) -> Bool {
+  every j in 0..level.size {
+    every i in 0..j { @goes_before(level[i], level[j]) }
+  }
+}
+
+spec fn is_most_specific_last(patterns: [Pattern]) -> Bool {
+  every j in 0..patterns.size {
+    every i in 0..j { is_more_specific(patterns[j], patterns[i]) }
+  }
+}
+
+// Whether a level's patterns, either with a remainder or without one, are in order and are more
+// specific than all that were found so far.
+spec fn Trie.can_follow(self, found: [Pattern], level: [Id<Node>], has_remainder: Bool) -> Bool {
+  is_most_specific_last(found) and @is_in_order(level) and every id in level {
+    @nodes.get(id) is some(node)
+      and @nodes.get(level[0]) is some(first)
+      and node.stem.size == first.stem.size
+      and every earlier in found {
+        earlier.stem.size < node.stem.size
+          or (earlier.stem.size == node.stem.size and earlier.has_remainder and not has_remainder)
+      }
+  }
+}
+
+// A child goes wherever its parent does, and the wildcard's goes before its siblings.
+proof fn Trie.children_keep_order(self, id: Id<Node>) {
+  require @nodes.has(id)
+
+  spec children = @nodes.at(id).children
+  claim every segment: Segment, other: Id<Node> {
+    if children.get(segment) is some(child) {
+      (if @goes_before(other, id) { @goes_before(other, child) })
+        and (if @goes_before(id, other) { @goes_before(child, other) })
+    }
+  }
+
+  claim every segment: Segment {
+    if segment is :literal(_)
+        and children.get(segment) is some(child)
+        and children.get(:wildcard) is some(first) {
+      @goes_before(first, child)
+    }
+  }
+}
+
 // No node is deeper than this, so a search that keeps going down comes to an end.
 spec fn Trie.depth_limit(self) -> Int {
   claim every id: Id<Node> {
