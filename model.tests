@@ -61,3 +61,27 @@ pub fn topics_matching(filed: Set<Text>) -> Set<Text> {
   for text in filed { matched.add_all(topics_of[text]) }
   matched
 }
+
+// Returns topics of a pattern, which only a pattern that covers it can match all of. No literal is
+// a "+", so that stands for any segment. A remainder is tried as no segments, as one and as two.
+pub fn telling_topics(pattern: Str) -> List<Text> {
+  if pattern == "#" { return ["+", "+/+"] }
+  stem = pattern.strip_suffix("/#") else return [pattern]
+  [stem, "{stem}/+", "{stem}/+/+"]
+}
+
+// Like `covers`, for patterns from outside the small world too.
+pub fn covers_any_size(wide: Str, narrow: Str) -> Bool {
+  telling_topics(narrow).all(topic => matches(wide, topic))
+    and not (wide == "+/#" and narrow == "#")
+}
+
+pub fn covering_any_size(filed: Set<Text>) -> Set<Text> {
+  filed.filter(narrow => not filed.any(wide => wide != narrow and covers_any_size(wide, narrow)))
+}
+
+test "a few telling topics settle what all the small world's topics do" {
+  for wide in patterns {
+    for narrow in patterns { expect covers_any_size(wide, narrow) == covers(wide, narrow) }
+  }
+}
