@@ -1,0 +1,117 @@
+// Checks what README.md says of speed: a call takes about as long in a crowded index as in a small
+// one, as long as the crowd doesn't fit its topic or pattern.
+// test/costs.sh runs it.
+import topics { Pattern, TopicIndex }
+
+const small_crowd = 20
+const large_crowd = 20_000
+
+// A call that visited the crowd would be hundreds of times as slow, so this leaves room for noise.
+const allowed_slowdown = 5
+
+const regular = -1  // Has all of the crowd's patterns.
+const visitor = -2
+
+// The crowd stands on every side of "hq/3/smoke", and doesn't match it.
+fn crowded_index(crowd: Int) -> TopicIndex<Int> {
+  var index = TopicIndex<Int>.new()
+  for text in ["hq/3/smoke", "+/3/+", "depot/#", "lab/1"] {
+    _ = index.subscribe(regular, Pattern.parse(text))
+  }
+
+  // These go first, since each would visit every first segment that's filed.
+  for n in 0..crowd { _ = index.subscribe(regular, Pattern.parse("+/n{n}/x")) }
+
+  for n in 0..crowd {
+    for text in ["n{n}/+/#", "hq/n{n}", "hq/3/n{n}", "hq/3/smoke/n{n}", "depot/n{n}"] {
+      _ = index.subscribe(regular, Pattern.parse(text))
+    }
+
+    _ = index.subscribe(n, Pattern.parse("depot/#"))
+  }
+
+  index
+}
+
+// Returns how many covering patterns appeared or disappeared.
+fn join_and_leave(edit index: TopicIndex<Int>, subscriber: Int, text: Str) -> Int {
+  pattern = Pattern.parse(text)
+  joined = index.subscribe(subscriber, pattern)
+  left = index.unsubscribe(subscriber, pattern)
+  [joined, left].sum(change => change.appeared.size + change.disappeared.size)
+}
+
+// Times 200 calls, each of which has to give the expected answer.
+fn time<E>(expected: Int, call: fn() -> Int fails E) -> Duration fails E {
+  start = Clock.monotonic()
+  for _ in 0..200 {
+    answer = call()
+    if answer != expected { panic("expected {expected}, and got {answer}") }
+  }
+
+  Clock.monotonic() - start
+}
+
+// Each of these leaves the index as it was.
+fn time_calls(edit index: TopicIndex<Int>) -> List<(Text, Duration)> {
+  [
+    ("a lookup", time(1, () => index.lookup("hq/3/smoke").size)),
+    ("a lookup that finds nobody", time(0, () => index.lookup("hq/4/smoke").size)),
+    ("a lookup of + and #", time(0, () => index.lookup("+/+/#").size)),
+    ("a new literal pattern", time(2, () => join_and_leave(edit index, visitor, "hq/new/door"))),
+    ("a literal above the crowd", time(2, () => join_and_leave(edit index, visitor, "hq/3"))),
+    ("one more of many patterns", time(2, () => join_and_leave(edit index, regular, "hq/new"))),
+    ("a covered wildcard", time(0, () => join_and_leave(edit index, visitor, "depot/+"))),
+    ("a shared wildcard", time(0, () => join_and_leave(edit index, visitor, "depot/#"))),
+    ("a # that reaches little", time(4, () => join_and_leave(edit index, visitor, "lab/#"))),
+    ("a + that reaches little", time(4, () => join_and_leave(edit index, visitor, "lab/+"))),
+    (
+      "subscribing again",
+      time(0, () => index.subscribe(regular, Pattern.parse("+/3/+")).appeared.size),
+    ),
+    (
+      "ending what isn't filed",
+      time(0, () => index.unsubscribe(visitor, Pattern.parse("#")).appeared.size),
+    ),
+    (
+      "leaving altogether",
+      time(1, () => {
+        for text in ["hq/new", "depot/+", "depot/#"] {
+          _ = index.subscribe(visitor, Pattern.parse(text))
+        }
+
+        index.unsubscribe_all(visitor).disappeared.size
+      }),
+    ),
+  ]
+}
+
+// A call's best time and its baseline's. A busy machine only ever adds to either.
+type Timing { elapsed: Duration, baseline: Duration }
+
+fn record(edit timings: Map<Text, Timing>, name: Str, timing: Timing) {
+  edit best = timings.get_or_insert(name, timing)
+  best.elapsed = min(best.elapsed, timing.elapsed)
+  best.baseline = min(best.baseline, timing.baseline)
+}
+
+fn main() -> u8 {
+  var small = crowded_index(small_crowd), large = crowded_index(large_crowd)
+  var timings = Map<Text, Timing>()
+  for _ in 0..15 {
+    baselines = time_calls(edit small)
+    for at, (name, elapsed) in time_calls(edit large) {
+      record(edit timings, name, Timing { elapsed, baseline: baselines[at].1 })
+    }
+  }
+
+  var failures = 0
+  for name, timing in timings {
+    is_slow = timing.elapsed > timing.baseline * allowed_slowdown
+    if is_slow { failures += 1 }
+    verdict = if is_slow { "TOO SLOW" } else { "ok" }
+    Console.print("{verdict}: {name} took {timing.elapsed}, against {timing.baseline}")
+  }
+
+  if failures == 0 { 0 } else { 1 }
+}
