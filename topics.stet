@@ -122,8 +122,11 @@ pub fn TopicIndex.unsubscribe_all(edit self, subscriber: S) -> Change {
 
   claim result.is_between((old self).covering(), @covering())
 
+  // Covered patterns go first. One that was uncovered partway would have to search its branches.
+  var patterns = @patterns_of(subscriber)
+  patterns.sort_by_int(pattern => Int(@cover.covering.has(pattern)))
+
   var change = Change {}
-  patterns = @patterns_of(subscriber)
   for at, pattern in patterns {
     invariant change.is_between((old self).covering(), @covering())
     invariant every s: S, p: Pattern {

@@ -86,6 +86,21 @@ fn time_calls(edit index: TopicIndex<Int>) -> List<(Text, Duration)> {
   ]
 }
 
+// Times the leaving of a subscriber that has "site/#" and some patterns under it, each of which
+// reaches all of another subscriber's branches.
+fn time_leaving(covered_patterns: Int) -> Duration {
+  var index = TopicIndex<Int>.new()
+  _ = index.subscribe(visitor, Pattern.parse("site/#"))
+  for n in 0..covered_patterns { _ = index.subscribe(visitor, Pattern.parse("site/+/s{n}")) }
+  for n in 0..2000 {
+    _ = index.subscribe(regular, Pattern.parse("site/n{n}/door"))
+  }
+
+  start = Clock.monotonic()
+  if index.unsubscribe_all(visitor).appeared.size != 2000 { panic("expected 2000 to appear") }
+  Clock.monotonic() - start
+}
+
 // A call's best time and its baseline's. A busy machine only ever adds to either.
 type Timing { elapsed: Duration, baseline: Duration }
 
@@ -103,6 +118,9 @@ fn main() -> u8 {
     for at, (name, elapsed) in time_calls(edit large) {
       record(edit timings, name, Timing { elapsed, baseline: baselines[at].1 })
     }
+
+    leaving = Timing { elapsed: time_leaving(1000), baseline: time_leaving(0) }
+    record(edit timings, "leaving patterns that cover one another", leaving)
   }
 
   var failures = 0
