@@ -75,6 +75,9 @@ pub fn Cover.add(edit self, pattern: Pattern) -> Change {
 
   claim result.is_between(old @covering, @covering)
 
+  // That search can visit the whole trie, so it's only for a pattern that starts covering.
+  claim result.appeared.has(pattern) or Trie.patterns_covered_by never called
+
   var change = Change {}
   if not has_cover(@filed, pattern) {
     change.appeared.add(pattern)
@@ -95,6 +98,7 @@ pub fn Cover.remove(edit self, pattern: Pattern) -> Change {
   }
 
   claim result.is_between(old @covering, @covering)
+  claim result.disappeared.has(pattern) or Trie.patterns_covered_by never called
 
   @filed.remove(pattern)
   proof after_removing(old @filed, @filed, pattern)

@@ -29,6 +29,10 @@ pub fn Pattern.parse(text: Str) -> Pattern fails PatternError {
   claim succeeds == every at, part in parts { is_allowed(part, at == parts.size - 1) }
   claim if succeeds { spells(parts, result.stem.value, result.has_remainder) }
 
+  // An error names the first faulty segment, and says what's wrong with it.
+  claim if fails :remainder_not_last(at) { is_first_fault(parts, at) and parts[at] == "#" }
+  claim if fails :wildcard_inside_segment(at) { is_first_fault(parts, at) and parts[at] != "#" }
+
   var stem = List<Segment>(), has_remainder = false
   for at, part in text.split('/').list() {
     invariant spells(parts[..at], stem, has_remainder)
@@ -105,6 +109,13 @@ internal fn Pattern.of_topic(topic: Str) -> Pattern {
 // Whether a pattern's text may have this part.
 spec fn is_allowed(part: [u8], is_last: Bool) -> Bool {
   part == "+" or (part == "#" and is_last) or not (part.has('+') or part.has('#'))
+}
+
+// Whether this is the first of a text's parts that isn't allowed.
+spec fn is_first_fault(parts: [[u8]], at: Int) -> Bool {
+  0 <= at < parts.size
+    and not is_allowed(parts[at], at == parts.size - 1)
+    and every earlier in 0..at { is_allowed(parts[earlier], false) }
 }
 
 // Whether these parts of a text are how a pattern is written.

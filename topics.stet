@@ -9,6 +9,7 @@ must terminate
 
 import ./cover { Cover, covering_matches_the_same_topics }
 import ./multimap { MultiMap }
+import ./trie { Trie }
 import ./pattern { is_cover, is_match, is_more_specific, no_cover_comes_first }
 
 pub type Pattern = pattern.Pattern
@@ -93,6 +94,7 @@ pub fn TopicIndex.subscribe(edit self, subscriber: S, pattern: Pattern) -> Chang
   }
 
   claim result.is_between((old self).covering(), @covering())
+  claim result.appeared.has(pattern) or Trie.patterns_covered_by never called
 
   is_new = not @subscribers.sets.has(pattern)
   @subscribers.add(pattern, subscriber)
@@ -107,6 +109,7 @@ pub fn TopicIndex.unsubscribe(edit self, subscriber: S, pattern: Pattern) -> Cha
   }
 
   claim result.is_between((old self).covering(), @covering())
+  claim result.disappeared.has(pattern) or Trie.patterns_covered_by never called
 
   @subscribers.remove(pattern, subscriber)
   @patterns.remove(subscriber, pattern)
@@ -170,6 +173,9 @@ pub fn TopicIndex.lookup(self, topic: Str) -> List<Recipient<S>> {
   } by {
     no_cover_comes_first()
   }
+
+  // It makes one search, which follows only the branches that fit the topic.
+  claim Trie.patterns_covering.calls.size == 1 and Trie.patterns_covered_by never called
 
   segments = topic.split('/').list()
   patterns = @cover.filed.patterns_covering(Pattern.of_topic(topic))

@@ -179,6 +179,13 @@ pub fn Trie.patterns_covering(self, narrow: Pattern) -> List<Pattern> {
   claim every wide: Pattern { result.has(wide) == (@has(wide) and is_cover(wide, narrow)) }
   claim is_most_specific_first(result)
 
+  // It goes down one level for each segment, and only from the nodes that fit, each of them once.
+  claim Trie.children_covering.calls.size == narrow.stem.size
+  claim before Trie.children_covering(_, nodes, _) {
+    @is_level_covering(nodes, narrow.stem.value, Trie.children_covering.calls.size)
+      and nodes.all_distinct(id => id)
+  }
+
   // The search finds them in the opposite order.
   var found = List<Pattern>(), level: List<Id<Node>> = [@root]
   for depth, segment in narrow.stem.value {
@@ -188,6 +195,7 @@ pub fn Trie.patterns_covering(self, narrow: Pattern) -> List<Pattern> {
     }
 
     invariant @is_in_order(level) and is_most_specific_last(found)
+    invariant Trie.children_covering.calls.size == depth
 
     @collect(level, has_remainder: true, edit found)
     level = @children_covering(level, segment)
