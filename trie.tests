@@ -52,3 +52,17 @@ test "removing every pattern leaves only the root" {
 
   expect trie.nodes.size() == 1 and trie.nodes.at(trie.root).is_unused()
 }
+
+test "a removal frees a long stem back to where another pattern needs it" {
+  (depth, shared) = (each(4, 9, 300), each(1, 3, 7, 299))
+  kept = "a/".repeat(shared) + each("#", "a", "b/+")
+  removed = "a/".repeat(depth) + each("#", "+/c")
+  if kept == removed { return }
+
+  var trie = trie_of([kept, removed])
+  trie.remove(Pattern.parse(removed))
+  expect trie.nodes.size() == trie_of([kept]).nodes.size()
+  expect texts_of(trie.patterns_covered_by(Pattern.parse("#"))) == [kept]
+  trie.remove(Pattern.parse(kept))
+  expect trie.nodes.size() == 1
+}
