@@ -68,7 +68,9 @@ Each has the `pattern`, the `captures` of its `+`s, and the `remainder` that its
 ## Speed
 A lookup follows only the branches that fit its topic. A change costs about the same, unless its own
 pattern starts or stops being a covering one. Then it also visits each branch that the pattern's
-wildcards reach, so the cost of `#` or `+/+/smoke` grows with the index.
+wildcards reach, so the cost of `#` or `+/+/smoke` grows with the index. Removing such a pattern also
+costs a lookup for each one that it covered. `unsubscribe_all` costs a change for each of the
+subscriber's patterns.
 
 bench/main.stet times an index of a million subscriptions, which peaks at 750 MB. On one core, a
 lookup took about 2 µs plus 0.05 µs for each recipient, and filing or removing a literal pattern 3 µs.
@@ -86,11 +88,25 @@ lookup took about 2 µs plus 0.05 µs for each recipient, and filing or removing
 - Each `Change` is exactly the difference between the covering patterns before and after the call.
 - `covers` is true just when one pattern matches all of the other's topics, apart from the tie above.
 - `parse` accepts just the texts whose wildcards are whole segments, with any `#` last, and returns
-  the pattern that the text spells.
+  the pattern that the text spells. Otherwise its error names the first faulty segment, and the fault.
 - A pattern prints as the very text that it was parsed from, so parsing that gives the same pattern.
+- A lookup makes one search of the trie, which goes down only from the nodes that fit its topic.
+  `subscribe` and `unsubscribe` search what a pattern covers only if it starts or stops covering.
 - No index, sum or lookup in the package's own code can panic, and all of its loops end.
 
-The proofs of the index are checked with Int subscribers.
+The proofs of the index are checked with Int subscribers. They don't rule out running out of memory,
+and they say which searches are made, but not how long a call takes.
 
-These are only tested: which error `parse` gives, and that a removal frees what it no longer needs. The tests also
-compare the index with a plain model (model.tests) on generated changes.
+## What's only tested
+- **Time.** test/costs.sh times lookups and ten kinds of change, and fails if one is five times
+  as slow among 120,000 patterns that don't fit it as among 120. It also checks that `unsubscribe_all`
+  doesn't search the branches of the subscriber's covered patterns. The times under Speed were
+  measured by hand.
+- **Freeing.** A removal frees what it no longer needs.
+- **The words of a `PatternError`,** and `Change.is_empty`.
+- **That a caller can only make a pattern with `parse`,** which the proof of printing relies on.
+  test/forged_pattern.sh checks that the compiler refuses the other ways.
+
+The tests also compare the index with a plain model (model.tests) on generated changes. Some use a
+small world, in which every topic is tried. Those in tests/large_world.tests use any literals, and
+stems of dozens of segments.
