@@ -6,10 +6,7 @@ import ./pattern { Pattern, is_cover, is_match, written_parts }
 pub proof fn prints_as_written(text: Str) {
   claim if Pattern.parse(text) returns pattern { pattern.text() == text }
 
-  if Pattern.parse(text) returns pattern {
-    prove written_parts(pattern) == text.parts('/')
-    parts_rejoin(text, text.parts('/'), "/")
-  }
+  if Pattern.parse(text) returns pattern { prove written_parts(pattern) == text.parts('/') }
 }
 
 // A source that's sent a pattern's text accepts it, and reads the same pattern from it.

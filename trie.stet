@@ -102,7 +102,6 @@ fn Trie.put(edit self, id: Id<Node>, pattern: Pattern, is_filed: Bool) {
   }
 
   @nodes.at(id).put(pattern.has_remainder, if is_filed { pattern } else { none })
-  prove @holds(id, pattern) == is_filed
 
   // No other node can hold it, since a stem has only one.
   prove every at: Id<Node> {
@@ -322,6 +321,7 @@ fn Trie.collect(self, level: [Id<Node>], has_remainder: Bool, edit found: List<P
   claim if keeps_order { is_most_specific_last(found) }
 
   for at, id in level {
+    // What's found is in order, and whatever the rest of the level holds can follow it.
     invariant if keeps_order { is_most_specific_last(found) }
     invariant if keeps_order {
       every earlier in found {
