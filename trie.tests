@@ -57,7 +57,6 @@ test "a removal frees a long stem back to where another pattern needs it" {
   (depth, shared) = (each(4, 9, 300), each(1, 3, 7, 299))
   kept = "a/".repeat(shared) + each("#", "a", "b/+")
   removed = "a/".repeat(depth) + each("#", "+/c")
-  if kept == removed { return }
 
   var trie = trie_of([kept, removed])
   trie.remove(Pattern.parse(removed))
