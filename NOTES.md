@@ -18,6 +18,8 @@ SPEC.md leaves these open. Each has the answer that the package gives today.
    those misses no message, and gets none that nobody wants.
 6. Every change reports exactly which covering patterns appeared and which disappeared.
 7. One subscriber's change never touches another's subscriptions.
+8. No pattern is listed twice, among a recipient's matches or by `patterns_of`.
+9. A pattern prints as the text that it was parsed from, since that's what a hub sends its source.
 
 ## Other rules
 - Subscribing a second time, or ending a subscription that doesn't exist, changes nothing and returns
@@ -30,4 +32,5 @@ SPEC.md leaves these open. Each has the answer that the package gives today.
 - Of a recipient's matches, the one with more segments before any `#` comes first, then one without
   a `#`, and then the one whose literals are further left. So a pattern comes before its covers.
 - Recipients, and the patterns in a set or from `patterns_of`, come in no promised order.
-- A `PatternError` holds the faulty segment's position counted from 0, and its message counts from 1.
+- A `PatternError` holds the first faulty segment's position counted from 0, and its message counts
+  from 1.
