@@ -1,5 +1,6 @@
 // Checks that an index's memory depends on what's filed in it, and not on who has come and gone.
 
+import sim
 import tasks
 import topics { Pattern, TopicIndex }
 
@@ -17,4 +18,56 @@ test "a pattern that keeps one subscriber doesn't keep the room of those that le
   })
 
   expect patterns_left == 200
+}
+
+// How one part of a subscription varies, as crowds come and go.
+type Part = never_varies | by_crowd | by_member
+
+fn Part.value(self, crowd: Int, member: Int) -> Int {
+  match self {
+    :never_varies => 0
+    :by_crowd => crowd
+    :by_member => member
+  }
+}
+
+// A segment that's none is a wildcard.
+type Shape { subscriber: Part, segments: [Part?; 3], has_remainder: Bool }
+
+fn Shape.subscription(self, crowd: Int, member: Int) -> (Int, Pattern) {
+  var parts = @segments.map(segment => {
+    if segment is some(part) { "{part.value(crowd, member)}" } else { Text("+") }
+  })
+
+  if @has_remainder { parts.push("#") }
+  (@subscriber.value(crowd, member), Pattern.parse(parts.join("/")))
+}
+
+// A copy's hash tables are as large as the original's, so this counts their spare room too.
+fn bytes_in(index: TopicIndex<Int>) -> Int {
+  var copies = List<TopicIndex<Int>>()
+  sim.bytes_allocated(() => copies.push(index))
+}
+
+test "whatever a crowd subscribes to, only those who stay take up memory" (shape: Shape) {
+  var index = TopicIndex<Int>.new(), never_crowded = TopicIndex<Int>.new(), first_size = 0
+  for crowd in 0..5 {
+    (stayer, kept) = shape.subscription(crowd, 0)
+    _ = never_crowded.subscribe(stayer, kept)
+
+    members = List.filled_by(300, member => shape.subscription(crowd, member))
+    for (subscriber, pattern) in members { _ = index.subscribe(subscriber, pattern) }
+    for (subscriber, pattern) in members {
+      if subscriber != stayer {
+        _ = index.unsubscribe_all(subscriber)
+      } else if pattern != kept {
+        _ = index.unsubscribe(subscriber, pattern)
+      }
+    }
+
+    // The index may keep the room for one crowd, as long as the next one uses it.
+    if crowd == 0 { first_size = bytes_in(index) }
+  }
+
+  expect bytes_in(index) - first_size <= 2 * bytes_in(never_crowded)
 }
