@@ -20,6 +20,7 @@ SPEC.md leaves these open. Each has the answer that the package gives today.
 7. One subscriber's change never touches another's subscriptions.
 8. No pattern is listed twice, among a recipient's matches or by `patterns_of`.
 9. A pattern prints as the text that it was parsed from, since that's what a hub sends its source.
+10. Memory is bounded by the most that was filed at one time, however many have come and gone.
 
 ## Other rules
 - Subscribing a second time, or ending a subscription that doesn't exist, changes nothing and returns

@@ -102,7 +102,9 @@ and they say which searches are made, but not how long a call takes.
   as slow among 120,000 patterns that don't fit it as among 120. It also checks that `unsubscribe_all`
   doesn't search the branches of the subscriber's covered patterns. The times under Speed were
   measured by hand.
-- **Freeing.** A removal frees what it no longer needs.
+- **Memory.** The index's main tables stay as large as they were at its fullest, and later
+  subscriptions use that room. Apart from those, a removal frees what it no longer needs, so memory
+  doesn't grow as subscribers come and go (tests/memory.tests).
 - **The words of a `PatternError`,** and `Change.is_empty`.
 - **That a caller can only make a pattern with `parse`,** which the proof of printing relies on.
   test/forged_pattern.sh checks that the compiler refuses the other ways.

@@ -1,14 +1,21 @@
 // A map from each key to a set of values. A key is dropped along with its last value.
 
-pub type MultiMap<K: Key + Copy + Owned, V: Key + Copy + Owned> {
-  pub readonly sets: Map<K, Set<V>>,
-}
-  claim every _, values in @sets { not values.is_empty() }
+import ./peak { Peak }
 
-pub fn MultiMap.new() -> MultiMap<K, V> { MultiMap { sets: Map() } }
+pub type MultiMap<K: Key + Copy + Owned, V: Key + Copy + Owned> {
+  pub readonly groups: Map<K, Group<V>>,
+}
+  claim every _, group in @groups { not group.values.is_empty() }
+
+pub type Group<V: Key + Copy + Owned> {
+  pub readonly values: Set<V> = Set(),
+  peak: Peak = Peak.new(),
+}
+
+pub fn MultiMap.new() -> MultiMap<K, V> { MultiMap { groups: Map() } }
 
 pub fn MultiMap.has(self, key: K, value: V) -> Bool {
-  @sets.get(key) is some(values) and values.has(value)
+  @groups.get(key) is some(group) and group.values.has(value)
 }
 
 pub fn MultiMap.add(edit self, key: K, value: V) {
@@ -16,9 +23,9 @@ pub fn MultiMap.add(edit self, key: K, value: V) {
     @has(k, v) == ((k == key and v == value) or (old self).has(k, v))
   }
 
-  claim every k: K { @sets.has(k) == (k == key or (old @sets).has(k)) }
+  claim every k: K { @groups.has(k) == (k == key or (old @groups).has(k)) }
 
-  @sets.get_or_insert(key, Set()).add(value)
+  @groups.get_or_insert(key, Group {}).values.add(value)
 }
 
 pub fn MultiMap.remove(edit self, key: K, value: V) {
@@ -26,10 +33,14 @@ pub fn MultiMap.remove(edit self, key: K, value: V) {
     @has(k, v) == ((k != key or v != value) and (old self).has(k, v))
   }
 
-  claim every k: K { k == key or @sets.has(k) == (old @sets).has(k) }
-  claim if @sets.has(key) { (old @sets).has(key) }
+  claim every k: K { k == key or @groups.has(k) == (old @groups).has(k) }
+  claim if @groups.has(key) { (old @groups).has(key) }
 
-  edit values = @sets.get(key) else return
-  values.swap_remove(value)
-  if values.is_empty() { @sets.swap_remove(key) }
+  edit group = @groups.get(key) else return
+  group.values.swap_remove(value)
+  if group.values.is_empty() {
+    @groups.swap_remove(key)
+  } else if group.peak.should_shrink(group.values.size) {
+    group.values.shrink_to_fit()
+  }
 }

@@ -23,7 +23,9 @@ pub type TopicIndex<S: Key + Copy + Owned> {
   subscribers: MultiMap<Pattern, S>,
   patterns: MultiMap<S, Pattern>,
 }
-  claim every pattern: Pattern { @cover.filed.has(pattern) == @subscribers.sets.has(pattern) }
+  claim every pattern: Pattern {
+    @cover.filed.has(pattern) == @subscribers.groups.has(pattern)
+  }
   claim every subscriber: S, pattern: Pattern {
     @patterns.has(subscriber, pattern) == @subscribers.has(pattern, subscriber)
   }
@@ -53,7 +55,7 @@ pub fn TopicIndex.patterns_of(self, subscriber: S) -> List<Pattern> {
   claim every pattern: Pattern { result.has(pattern) == @is_subscribed(subscriber, pattern) }
   claim result.all_distinct(pattern => pattern)
 
-  if @patterns.sets.get(subscriber) is some(patterns) { patterns.keys() } else { [] }
+  if @patterns.groups.get(subscriber) is some(group) { group.values.keys() } else { [] }
 }
 
 // Returns the patterns that no other single pattern covers.
@@ -74,8 +76,8 @@ pub fn TopicIndex.covering(self) -> read Set<Pattern> {
   }
 
   prove every pattern: Pattern { @is_filed(pattern) == @cover.filed.has(pattern) } by {
-    prove if @subscribers.sets.get(pattern) is some(subscribers) {
-      @is_subscribed(subscribers.key_at(0), pattern)
+    prove if @subscribers.groups.get(pattern) is some(group) {
+      @is_subscribed(group.values.key_at(0), pattern)
     }
   }
 
@@ -96,7 +98,7 @@ pub fn TopicIndex.subscribe(edit self, subscriber: S, pattern: Pattern) -> Chang
   claim result.is_between((old self).covering(), @covering())
   claim result.appeared.has(pattern) or Trie.patterns_covered_by never called
 
-  is_new = not @subscribers.sets.has(pattern)
+  is_new = not @subscribers.groups.has(pattern)
   @subscribers.add(pattern, subscriber)
   @patterns.add(subscriber, pattern)
   if is_new { @cover.add(pattern) } else { Change {} }
@@ -113,7 +115,7 @@ pub fn TopicIndex.unsubscribe(edit self, subscriber: S, pattern: Pattern) -> Cha
 
   @subscribers.remove(pattern, subscriber)
   @patterns.remove(subscriber, pattern)
-  if @subscribers.sets.has(pattern) { Change {} } else { @cover.remove(pattern) }
+  if @subscribers.groups.has(pattern) { Change {} } else { @cover.remove(pattern) }
 }
 
 // Ends all of a subscriber's subscriptions as one change, so a pattern of its own that would be
@@ -191,7 +193,7 @@ pub fn TopicIndex.lookup(self, topic: Str) -> List<Recipient<S>> {
     prove patterns.has(pattern)
     prove every earlier in patterns[..at] { is_more_specific(earlier, pattern) }
     found = Frozen.of(Match.of(pattern, segments))
-    hand_out(edit matches_of, @subscribers.sets[pattern], found)
+    hand_out(edit matches_of, @subscribers.groups[pattern].values, found)
   }
 
   into_recipients(matches_of)

@@ -78,7 +78,7 @@ test "nothing is kept for subscribers that have left" {
   var index = index_of([("ann", "a/#"), ("ann", "b"), ("bo", "b")])
   _ = index.unsubscribe_all("ann")
   _ = index.unsubscribe("bo", Pattern.parse("b"))
-  expect index.subscribers.sets.is_empty() and index.patterns.sets.is_empty()
+  expect index.subscribers.groups.is_empty() and index.patterns.groups.is_empty()
 }
 
 test "a pattern and a topic can have any number of segments" {

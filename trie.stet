@@ -8,6 +8,7 @@ import ./pattern {
   Pattern, Segment, covers_up_to, has_earlier_literal, is_cover, is_more_specific,
   is_most_specific_first,
 }
+import ./peak { Peak }
 
 // The nodes are linked by ids, and walked a level at a time, so that no topic or pattern is deep
 // enough to overflow the stack.
@@ -43,6 +44,7 @@ pub type Trie { nodes: IdMap<Node>, root: Id<Node> }
 // The segments on the way to a node spell a stem, and it holds the patterns that have that stem.
 type Node {
   children: Map<Segment, Id<Node>> = Map(),
+  children_peak: Peak = Peak.new(),
   without_remainder: Pattern? = none,
   with_remainder: Pattern? = none,
   stem: ProofOnly<List<Segment>> = proof_only([]),
@@ -55,6 +57,11 @@ fn Node.get(self, has_remainder: Bool) -> read Pattern? {
 
 fn Node.put(edit self, has_remainder: Bool, take pattern: Pattern?) {
   if has_remainder { @with_remainder = pattern } else { @without_remainder = pattern }
+}
+
+fn Node.remove_child(edit self, segment: Segment) {
+  @children.swap_remove(segment)
+  if @children_peak.should_shrink(@children.size) { @children.shrink_to_fit() }
 }
 
 fn Node.is_unused(self) -> Bool {
@@ -165,7 +172,7 @@ fn Trie.remove_child(edit self, parent: Id<Node>, segment: Segment, child: Id<No
   }
 
   prove @nodes.at(parent).children.get(segment) == child
-  @nodes.at(parent).children.swap_remove(segment)
+  @nodes.at(parent).remove_child(segment)
   _ = @nodes.remove(child)
   prove every id: Id<Node>, pattern: Pattern {
     @holds(id, pattern) == (old self).holds(id, pattern)
