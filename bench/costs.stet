@@ -65,6 +65,7 @@ fn time_calls(edit index: TopicIndex<Int>) -> List<(Text, Duration)> {
     ("a shared wildcard", time(0, () => join_and_leave(edit index, visitor, "depot/#"))),
     ("a # that reaches little", time(4, () => join_and_leave(edit index, visitor, "lab/#"))),
     ("a + that reaches little", time(4, () => join_and_leave(edit index, visitor, "lab/+"))),
+    ("a + across the crowd", time(2, () => join_and_leave(edit index, visitor, "+/+/new"))),
     (
       "subscribing again",
       time(0, () => index.subscribe(regular, Pattern.parse("+/3/+")).appeared.size),
