@@ -41,10 +41,10 @@ fn join_and_leave(edit index: TopicIndex<Int>, subscriber: Int, text: Str) -> In
   [joined, left].sum(change => change.appeared.size + change.disappeared.size)
 }
 
-// Times 200 calls, each of which has to give the expected answer.
-fn time<E>(expected: Int, call: fn() -> Int fails E) -> Duration fails E {
+// Times some calls, each of which has to give the expected answer.
+fn time<E>(expected: Int, call: fn() -> Int fails E, calls: Int = 200) -> Duration fails E {
   start = Clock.monotonic()
-  for _ in 0..200 {
+  for _ in 0..calls {
     answer = call()
     if answer != expected { panic("expected {expected}, and got {answer}") }
   }
@@ -102,6 +102,42 @@ fn time_leaving(covered_patterns: Int) -> Duration {
   Clock.monotonic() - start
 }
 
+const longest_shape = 4
+
+// Every pattern of a few segments that has a wildcard, and a literal that the crowd doesn't use.
+fn shapes() -> List<Text> {
+  var stems: List<Text> = [""], texts = List<Text>()
+  for _ in 0..longest_shape {
+    stems = stems.flat_map(stem => ["{stem}+/", "{stem}common/", "{stem}rare/"])
+    for stem in stems { texts.extend([Text(stem.trim_suffix("/")), "{stem}#"]) }
+  }
+
+  texts.filter(text => text.contains("rare") and (text.has('+') or text.has('#')))
+}
+
+// The crowd branches at every depth, and all of its other segments are "common". So a search is
+// slow if it follows a `+` blindly, and also if it goes by the wrong literal.
+fn branching_index(crowd: Int) -> TopicIndex<Int> {
+  var index = TopicIndex<Int>.new()
+  for depth in 0..longest_shape {
+    for n in 0..crowd {
+      parts = List.filled_by(longest_shape, at => if at == depth { "n{n}" } else { Text("common") })
+      _ = index.subscribe(regular, Pattern.parse(parts.join("/")))
+    }
+  }
+
+  index
+}
+
+// Times the coming and going of a pattern that covers just one other.
+fn time_shape(edit index: TopicIndex<Int>, text: Str) -> Duration {
+  covered = Pattern.parse(text.replace("+", "common").replace("#", "common"))
+  _ = index.subscribe(regular, covered)
+  elapsed = time(4, () => join_and_leave(edit index, visitor, text), calls: 10)
+  _ = index.unsubscribe(regular, covered)
+  elapsed
+}
+
 // A call's best time and its baseline's. A busy machine only ever adds to either.
 type Timing { elapsed: Duration, baseline: Duration }
 
@@ -113,6 +149,7 @@ fn record(edit timings: Map<Text, Timing>, name: Str, timing: Timing) {
 
 fn main() -> u8 {
   var small = crowded_index(small_crowd), large = crowded_index(large_crowd)
+  var sparse = branching_index(small_crowd), dense = branching_index(large_crowd)
   var timings = Map<Text, Timing>()
   for _ in 0..15 {
     baselines = time_calls(edit small)
@@ -122,6 +159,11 @@ fn main() -> u8 {
 
     leaving = Timing { elapsed: time_leaving(1000), baseline: time_leaving(0) }
     record(edit timings, "leaving patterns that cover one another", leaving)
+
+    for text in shapes() {
+      baseline = time_shape(edit sparse, text)
+      record(edit timings, text, Timing { elapsed: time_shape(edit dense, text), baseline })
+    }
   }
 
   var failures = 0
