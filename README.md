@@ -67,14 +67,15 @@ Each has the `pattern`, the `captures` of its `+`s, and the `remainder` that its
 
 ## Speed
 A lookup follows only the branches that fit its topic. A change costs about the same, unless its own
-pattern starts or stops being a covering one. Then it also visits each branch that the pattern's
-wildcards reach, so the cost of `#` or `+/+/smoke` grows with the index. Removing such a pattern also
-costs a lookup for each one that it covered. `unsubscribe_all` costs a change for each of the
-subscriber's patterns.
+pattern starts or stops being a covering one. Then it also searches for the patterns that it covers,
+either down the branches that its wildcards reach, or among those that share its rarest literal if
+they're fewer. So `+/+/sensor17` is quick in any index where few patterns have that sensor, while the
+cost of `#` or `+/+/smoke` grows with the index. Removing such a pattern also costs a lookup for each
+one that it covered. `unsubscribe_all` costs a change for each of the subscriber's patterns.
 
-bench/main.stet times an index of a million subscriptions, which peaks at 750 MB. On one core, a
-lookup took about 2 µs plus 0.05 µs for each recipient, and filing or removing a literal pattern 3 µs.
-`+/+/sensor` took 30 ms to cover 10,000 patterns, and `#` took 3 s to cover all million.
+bench/main.stet times an index of a million subscriptions, which peaks at 890 MB. On one core, a
+lookup took about 1 µs plus 0.04 µs for each recipient, and filing or removing a literal pattern 2.5 µs.
+`+/+/sensor` took 10 ms to cover 10,000 patterns, and `#` took 1 s to cover all million.
 
 ## What's proved
 - A lookup returns everyone who has a matching pattern, nobody else, and nobody twice. Each comes
@@ -98,10 +99,11 @@ The proofs of the index are checked with Int subscribers. They don't rule out ru
 and they say which searches are made, but not how long a call takes.
 
 ## What's only tested
-- **Time.** test/costs.sh times lookups and ten kinds of change, and fails if one is five times
-  as slow among 120,000 patterns that don't fit it as among 120. It also checks that `unsubscribe_all`
-  doesn't search the branches of the subscriber's covered patterns. The times under Speed were
-  measured by hand.
+- **Time.** test/costs.sh times lookups and changes, and fails if one is five times as slow when there
+  are a thousand times as many patterns that don't fit it. That includes every mix of up to four
+  wildcards and literals in which one literal is rare. It also checks that `unsubscribe_all` doesn't
+  search the branches of the subscriber's covered patterns. The times under Speed were measured by
+  hand.
 - **Memory.** The index's main tables stay as large as they were at its fullest, and later
   subscriptions use that room. Apart from those, a removal frees what it no longer needs, so memory
   doesn't grow as subscribers come and go (tests/memory.tests).

@@ -4,6 +4,7 @@
 part proofs/trie
 
 import idmap { Id, IdMap }
+import ./literals { LiteralIndex, Place, is_listed_at }
 import ./pattern {
   Pattern, Segment, covers_up_to, has_earlier_literal, is_cover, is_more_specific,
   is_most_specific_first,
@@ -12,7 +13,7 @@ import ./peak { Peak }
 
 // The nodes are linked by ids, and walked a level at a time, so that no topic or pattern is deep
 // enough to overflow the stack.
-pub type Trie { nodes: IdMap<Node>, root: Id<Node> }
+pub type Trie { nodes: IdMap<Node>, root: Id<Node>, by_literal: LiteralIndex<Id<Node>> }
   claim @nodes.has(@root) and @nodes.at(@root).stem.size == 0
   // A child's stem is its parent's with one more segment.
   claim every id: Id<Node>, segment: Segment {
@@ -40,6 +41,11 @@ pub type Trie { nodes: IdMap<Node>, root: Id<Node> }
       pattern.stem.value == node.stem and pattern.has_remainder == has_remainder
     }
   }
+  // Just the nodes that hold a pattern are listed under the literals of their stems.
+  claim every place: Place, id: Id<Node> {
+    @by_literal.has(place, id)
+      == (@nodes.get(id) is some(node) and node.holds_any() and is_listed_at(node.stem, place))
+  }
 
 // The segments on the way to a node spell a stem, and it holds the patterns that have that stem.
 type Node {
@@ -64,9 +70,11 @@ fn Node.remove_child(edit self, segment: Segment) {
   if @children_peak.should_shrink(@children.size) { @children.shrink_to_fit() }
 }
 
-fn Node.is_unused(self) -> Bool {
-  @children.is_empty() and @without_remainder is none and @with_remainder is none
+fn Node.holds_any(self) -> Bool {
+  @without_remainder is not none or @with_remainder is not none
 }
+
+fn Node.is_unused(self) -> Bool { @children.is_empty() and not @holds_any() }
 
 // Whether a pattern is filed.
 pub spec fn Trie.has(self, pattern: Pattern) -> Bool {
@@ -80,7 +88,7 @@ pub fn Trie.new() -> Trie {
 
   var nodes = IdMap<Node>.new()
   root = nodes.add(Node {})
-  Trie { nodes, root }
+  Trie { nodes, root, by_literal: LiteralIndex.new() }
 }
 
 pub fn Trie.add(edit self, pattern: Pattern) {
@@ -109,6 +117,7 @@ fn Trie.put(edit self, id: Id<Node>, pattern: Pattern, is_filed: Bool) {
   }
 
   @nodes.at(id).put(pattern.has_remainder, if is_filed { pattern } else { none })
+  @by_literal.put(pattern.stem.value, id, is_listed: @nodes.at(id).holds_any())
 
   // No other node can hold it, since a stem has only one.
   prove every at: Id<Node> {
@@ -251,9 +260,18 @@ pub fn Trie.patterns_covered_by(self, wide: Pattern) -> List<Pattern> {
     result.has(narrow) == (@has(narrow) and is_cover(wide, narrow))
   }
 
+  rarest = @by_literal.rarest_after_wildcard(wide.stem.value)
   var found = List<Pattern>(), level: List<Id<Node>> = [@root]
   for depth, segment in wide.stem.value {
     invariant @is_level_covered_by(level, wide.stem.value, depth)
+
+    // A wildcard leads down every branch. It's quicker to try each pattern that shares a later
+    // literal, if there are fewer of those.
+    if segment is :wildcard
+        and rarest is some(place)
+        and @has_more_children(level, @by_literal.count_at(place)) {
+      return @covered_sharing(place, wide)
+    }
 
     level = @children_covered_by(level, segment)
   }
@@ -280,6 +298,32 @@ pub fn Trie.patterns_covered_by(self, wide: Pattern) -> List<Pattern> {
 
   proof @nothing_below(wide, depth)
   found
+}
+
+// Whether these nodes have more children between them than the limit.
+fn Trie.has_more_children(self, level: [Id<Node>], limit: Size) -> Bool {
+  proved require every id in level { @nodes.has(id) }
+
+  var allowance = limit
+  for id in level {
+    allowance = Size.of(allowance - @nodes.at(id).children.size) else return true
+  }
+
+  false
+}
+
+// Returns the patterns that this one covers, by trying all that share one of its literals.
+fn Trie.covered_sharing(self, place: Place, wide: Pattern) -> List<Pattern> {
+  proved require is_listed_at(wide.stem.value, place)
+  claim every narrow: Pattern {
+    result.has(narrow) == (@has(narrow) and is_cover(wide, narrow))
+  }
+
+  ids = @by_literal.listed_at(place)
+  var sharing = List<Pattern>()
+  @collect(ids, has_remainder: true, edit sharing)
+  @collect(ids, has_remainder: false, edit sharing)
+  sharing.filter(narrow => wide.covers(narrow))
 }
 
 fn Trie.children_covered_by(self, level: [Id<Node>], segment: Segment) -> List<Id<Node>> {

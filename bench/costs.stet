@@ -19,11 +19,8 @@ fn crowded_index(crowd: Int) -> TopicIndex<Int> {
     _ = index.subscribe(regular, Pattern.parse(text))
   }
 
-  // These go first, since each would visit every first segment that's filed.
-  for n in 0..crowd { _ = index.subscribe(regular, Pattern.parse("+/n{n}/x")) }
-
   for n in 0..crowd {
-    for text in ["n{n}/+/#", "hq/n{n}", "hq/3/n{n}", "hq/3/smoke/n{n}", "depot/n{n}"] {
+    for text in ["n{n}/+/#", "hq/n{n}", "hq/3/n{n}", "hq/3/smoke/n{n}", "depot/n{n}", "+/n{n}/x"] {
       _ = index.subscribe(regular, Pattern.parse(text))
     }
 
