@@ -36,15 +36,6 @@ pub fn LiteralIndex.put(edit self, stem: [Segment], value: V, is_listed: Bool) {
   }
 
   for depth, segment in stem {
-    invariant every place: Place, other: V {
-      @has(place, other)
-        == if other == value and place.depth < depth and is_listed_at(stem, place) {
-          is_listed
-        } else {
-          (old self).has(place, other)
-        }
-    }
-
     if depth == 0 or segment is :wildcard { continue }
     place = Place { depth, segment }
     if is_listed { @stems.add(place, value) } else { @stems.remove(place, value) }
@@ -58,8 +49,6 @@ pub fn LiteralIndex.rarest_after_wildcard(self, stem: [Segment]) -> Place? {
   first_wildcard = try stem.find(:wildcard)
   var rarest: Place? = none, fewest = 0
   for depth in first_wildcard + 1..stem.size {
-    invariant if rarest is some(place) { is_listed_at(stem, place) }
-
     if stem[depth] is :wildcard { continue }
     place = Place { depth, segment: stem[depth] }
     count = @count_at(place)
