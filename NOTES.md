@@ -8,6 +8,10 @@ SPEC.md leaves these open. Each has the answer that the package gives today.
   The subscriber is returned once, with a list of its matches.
 - **What if two patterns cover each other?** Read literally, the spec would drop both, and lose their
   topics. Only `#` and `+/#` do, since every topic has a segment. If both are filed, `#` is kept.
+- **Is a topic that starts with `$` special?** No, so `#` covers `$SYS/load`. MQTT hides such topics
+  from a leading wildcard, so an MQTT source that's sent only `#` would stop sending that one.
+- **Should topics or patterns have a limit?** They have none. A lookup copies the rest of its topic
+  for each `#` that matches, so a 64 KB topic that matched 256 such patterns took 330 MB.
 
 ## Rules that must always hold
 1. A lookup returns everyone who has a pattern that matches the topic, and nobody else.
@@ -28,8 +32,6 @@ SPEC.md leaves these open. Each has the answer that the package gives today.
 - Any text is a topic. The empty text is one empty segment, and `a/` is two segments.
 - In a topic, `+` and `#` are ordinary characters. A pattern can't name a segment that has one, so
   only a wildcard matches it.
-- A topic that starts with `$` is like any other. MQTT hides those from a leading wildcard, so a hub
-  with an MQTT source should keep its `$` patterns in an index of their own.
 - Of a recipient's matches, the one with more segments before any `#` comes first, then one without
   a `#`, and then the one whose literals are further left. So a pattern comes before its covers.
 - Recipients, and the patterns in a set or from `patterns_of`, come in no promised order.

@@ -36,7 +36,8 @@ archive: [] ["3", "temperature"]
 demo/main.stet is a slightly larger hub.
 
 ## Patterns
-Topics and patterns are segments separated by `/`. There's no limit on their length or number.
+Topics and patterns are segments separated by `/`. There's no limit on their length or number, so a
+hub with untrusted clients should set its own.
 
 | In a pattern | Matches |
 |-|-|
@@ -46,6 +47,9 @@ Topics and patterns are segments separated by `/`. There's no limit on their len
 
 One pattern covers another if it matches every topic that the other does. Only `#` and `+/#` match
 the very same topics, and there `#` counts as the cover.
+
+A leading `$` isn't special, as it is in MQTT. If your source is an MQTT broker, keep the patterns
+that start with one in an index of their own, or `#` will displace them and you'll miss their messages.
 
 ## Calls
 A subscriber is any value that can be a Map's key and owns its data, such as an Int or a Text.
@@ -76,6 +80,9 @@ one that it covered. `unsubscribe_all` costs a change for each of the subscriber
 bench/main.stet times an index of a million subscriptions, which peaks at 890 MB. On one core, a
 lookup took about 1 µs plus 0.04 µs for each recipient, and filing or removing a literal pattern 2.5 µs.
 `+/+/sensor` took 10 ms to cover 10,000 patterns, and `#` took 1 s to cover all million.
+
+Use `stet build` for a large index. Under `stet run` or `--dev`, filing a pattern takes longer the
+more are filed, as std's IdMap does there: 40,000 took 4.5 s, against 0.07 s.
 
 ## What's proved
 - A lookup returns everyone who has a matching pattern, nobody else, and nobody twice. Each comes
