@@ -1,34 +1,38 @@
 # Notes
 
 ## Open questions
-SPEC.md leaves these open. Each has the answer that the package gives today.
-
-- **Can the remainder be nothing?** Yes, as in MQTT: `a/#` matches the topic `a`.
-- **Whose wildcards are returned when several of a subscriber's patterns match?** Those of every one.
-  The subscriber is returned once, with a list of its matches.
-- **What if two patterns cover each other?** Read literally, the spec would drop both, and lose their
-  topics. Only `#` and `+/#` do, since every topic has a segment. If both are filed, `#` is kept.
-- **Is a topic that starts with `$` special?** No, so `#` covers `$SYS/load`. MQTT hides such topics
-  from a leading wildcard, so an MQTT source that's sent only `#` would stop sending that one.
-- **Should topics or patterns have a limit?** They have none. A lookup copies the rest of its topic
-  for each `#` that matches, so a 64 KB topic that matched 256 such patterns took 330 MB.
+- **May `Change` and `Recipient` gain fields?** A program that gives no level has to build as it is,
+  but the levels have to be reported somewhere. Both gain fields that have defaults, so code that
+  reads, builds or compares them is unaffected. A record pattern that lists every field, such as
+  `Change { appeared, disappeared } = change`, needs a `..`, and printing one shows the new fields.
 
 ## Rules that must always hold
 1. A lookup returns everyone who has a pattern that matches the topic, and nobody else.
-2. A subscriber is returned once, however many of its patterns match.
+2. A subscriber is returned once, at the highest level of its own subscriptions that match.
 3. The segments that come with a match are the ones that its wildcards stood for.
-4. The covering patterns are exactly the filed patterns that no other single one covers.
-5. The covering patterns match the same topics as all the filed patterns, so a hub that forwards only
-   those misses no message, and gets none that nobody wants.
-6. Every change reports exactly which covering patterns appeared and which disappeared.
+4. A filed pattern's level is the highest among its subscribers. It's a covering pattern unless one
+   other covers it at a level at least as high. Of `#` and `+/#`, only the one with the higher level
+   is kept, and `#` at equal levels.
+5. For every topic, the highest level among the covering patterns that match it is the highest among
+   the subscriptions that do. So a hub that forwards only those misses no message, serves nobody below
+   their level, and fetches nothing that nobody wants, or at a higher level than anybody wants.
+6. Every change reports exactly which covering patterns appeared, which stayed at a new level, and
+   which disappeared. No pattern is in two of those, and nothing that stayed the same is in any.
 7. One subscriber's change never touches another's subscriptions.
 8. No pattern is listed twice, among a recipient's matches or by `patterns_of`.
 9. A pattern prints as the text that it was parsed from, since that's what a hub sends its source.
 10. Memory is bounded by the most that was filed at one time, however many have come and gone.
+11. A subscription's level is 0, 1 or 2.
+12. A hub that starts what appeared, then asks for the changed levels, and then stops what disappeared,
+    serves nobody below their level partway.
+13. A program that never gives a level gets the answers of an index without levels, about as quickly.
+14. Filing, replacing or ending a subscription with an empty change visits neither the pattern's other
+    subscribers nor the patterns that it covers.
 
 ## Other rules
-- Subscribing a second time, or ending a subscription that doesn't exist, changes nothing and returns
-  an empty change. Subscriptions aren't counted, so one `unsubscribe` ends a repeated one.
+- Subscribing again replaces the level, and giving none means 0 then too. Doing so at the same level,
+  or ending a subscription that doesn't exist, changes nothing and returns an empty change.
+  Subscriptions aren't counted, so one `unsubscribe` ends a repeated one.
 - Any text is a topic. The empty text is one empty segment, and `a/` is two segments.
 - In a topic, `+` and `#` are ordinary characters. A pattern can't name a segment that has one, so
   only a wildcard matches it.
