@@ -7,7 +7,9 @@ pub module
 must only panic explicitly
 must terminate
 
+import ./audience { Audience }
 import ./cover { Cover, covering_matches_the_same_topics }
+import ./level
 import ./multimap { MultiMap }
 import ./trie { Trie }
 import ./pattern { is_cover, is_match, is_more_specific, no_cover_comes_first }
@@ -15,19 +17,20 @@ import ./pattern { is_cover, is_match, is_more_specific, no_cover_comes_first }
 pub type Pattern = pattern.Pattern
 pub type PatternError = pattern.PatternError
 pub type Segment = pattern.Segment
+pub type Level = level.Level
 pub type Change = cover.Change
 
 // S is whatever identifies a subscriber, such as an Int or a Text.
 pub type TopicIndex<S: Key + Copy + Owned> {
   cover: Cover,
-  subscribers: MultiMap<Pattern, S>,
+  audiences: Map<Pattern, Audience<S>>,
   patterns: MultiMap<S, Pattern>,
 }
-  claim every pattern: Pattern {
-    @cover.filed.has(pattern) == @subscribers.groups.has(pattern)
-  }
+  claim every _, audience in @audiences { not audience.levels.is_empty() }
+  claim every pattern: Pattern { @cover.filed.has(pattern) == @audiences.has(pattern) }
   claim every subscriber: S, pattern: Pattern {
-    @patterns.has(subscriber, pattern) == @subscribers.has(pattern, subscriber)
+    @patterns.has(subscriber, pattern)
+      == (@audiences.get(pattern) is some(audience) and audience.levels.has(subscriber))
   }
 
 // A subscriber that's interested in a topic, with each of its patterns that matched, the most
@@ -43,11 +46,17 @@ pub data Match {
 pub fn TopicIndex.new() -> TopicIndex<S> {
   claim every subscriber: S, pattern: Pattern { not result.is_subscribed(subscriber, pattern) }
 
-  TopicIndex { cover: Cover.new(), subscribers: MultiMap.new(), patterns: MultiMap.new() }
+  TopicIndex { cover: Cover.new(), audiences: Map(), patterns: MultiMap.new() }
 }
 
 pub fn TopicIndex.is_subscribed(self, subscriber: S, pattern: Pattern) -> Bool {
-  @subscribers.has(pattern, subscriber)
+  @level_of(subscriber, pattern) is not none
+}
+
+// Returns a subscription's level, or none if there's no such subscription.
+pub fn TopicIndex.level_of(self, subscriber: S, pattern: Pattern) -> Level? {
+  audience = try @audiences.get(pattern)
+  audience.levels.get(subscriber)
 }
 
 // Returns the patterns that a subscriber is filed under, each once.
@@ -76,8 +85,8 @@ pub fn TopicIndex.covering(self) -> read Set<Pattern> {
   }
 
   prove every pattern: Pattern { @is_filed(pattern) == @cover.filed.has(pattern) } by {
-    prove if @subscribers.groups.get(pattern) is some(group) {
-      @is_subscribed(group.values.key_at(0), pattern)
+    prove if @audiences.get(pattern) is some(audience) {
+      @is_subscribed(audience.levels.key_at(0), pattern)
     }
   }
 
@@ -89,17 +98,23 @@ pub spec fn TopicIndex.is_filed(self, pattern: Pattern) -> Bool {
   any subscriber: S { @is_subscribed(subscriber, pattern) }
 }
 
-// Files a subscriber under a pattern. Doing that a second time changes nothing.
-pub fn TopicIndex.subscribe(edit self, subscriber: S, pattern: Pattern) -> Change {
+// Files a subscriber under a pattern. Doing that again replaces the subscription's level.
+pub fn TopicIndex.subscribe(
+  edit self,
+  subscriber: S,
+  pattern: Pattern,
+  level: Level = 0,
+) -> Change {
   claim every s: S, p: Pattern {
-    @is_subscribed(s, p) == ((s == subscriber and p == pattern) or (old self).is_subscribed(s, p))
+    @level_of(s, p)
+      == if s == subscriber and p == pattern { level } else { (old self).level_of(s, p) }
   }
 
   claim result.is_between((old self).covering(), @covering())
   claim result.appeared.has(pattern) or Trie.patterns_covered_by never called
 
-  is_new = not @subscribers.groups.has(pattern)
-  @subscribers.add(pattern, subscriber)
+  is_new = not @audiences.has(pattern)
+  @audiences.get_or_insert(pattern, Audience.new()).put(subscriber, level)
   @patterns.add(subscriber, pattern)
   if is_new { @cover.add(pattern) } else { Change {} }
 }
@@ -107,22 +122,27 @@ pub fn TopicIndex.subscribe(edit self, subscriber: S, pattern: Pattern) -> Chang
 // Ends a subscription, if there is one. The pattern stays until its last subscriber has left.
 pub fn TopicIndex.unsubscribe(edit self, subscriber: S, pattern: Pattern) -> Change {
   claim every s: S, p: Pattern {
-    @is_subscribed(s, p) == ((s != subscriber or p != pattern) and (old self).is_subscribed(s, p))
+    @level_of(s, p)
+      == if s == subscriber and p == pattern { none } else { (old self).level_of(s, p) }
   }
 
   claim result.is_between((old self).covering(), @covering())
   claim result.disappeared.has(pattern) or Trie.patterns_covered_by never called
 
-  @subscribers.remove(pattern, subscriber)
+  edit audience = @audiences.get(pattern) else return Change {}
+  audience.remove(subscriber)
   @patterns.remove(subscriber, pattern)
-  if @subscribers.groups.has(pattern) { Change {} } else { @cover.remove(pattern) }
+  if not audience.levels.is_empty() { return Change {} }
+
+  @audiences.swap_remove(pattern)
+  @cover.remove(pattern)
 }
 
 // Ends all of a subscriber's subscriptions as one change, so a pattern of its own that would be
 // uncovered partway through isn't reported.
 pub fn TopicIndex.unsubscribe_all(edit self, subscriber: S) -> Change {
   claim every s: S, p: Pattern {
-    @is_subscribed(s, p) == (s != subscriber and (old self).is_subscribed(s, p))
+    @level_of(s, p) == if s == subscriber { none } else { (old self).level_of(s, p) }
   }
 
   claim result.is_between((old self).covering(), @covering())
@@ -135,8 +155,8 @@ pub fn TopicIndex.unsubscribe_all(edit self, subscriber: S) -> Change {
   for at, pattern in patterns {
     invariant change.is_between((old self).covering(), @covering())
     invariant every s: S, p: Pattern {
-      @is_subscribed(s, p)
-        == ((s != subscriber or not patterns[..at].has(p)) and (old self).is_subscribed(s, p))
+      @level_of(s, p)
+        == if s == subscriber and patterns[..at].has(p) { none } else { (old self).level_of(s, p) }
     }
 
     change.include(@unsubscribe(subscriber, pattern))
@@ -193,7 +213,7 @@ pub fn TopicIndex.lookup(self, topic: Str) -> List<Recipient<S>> {
     prove patterns.has(pattern)
     prove every earlier in patterns[..at] { is_more_specific(earlier, pattern) }
     found = Frozen.of(Match.of(pattern, segments))
-    hand_out(edit matches_of, @subscribers.groups[pattern].values, found)
+    hand_out(edit matches_of, @audiences[pattern].levels, found)
   }
 
   into_recipients(matches_of)
@@ -201,7 +221,7 @@ pub fn TopicIndex.lookup(self, topic: Str) -> List<Recipient<S>> {
 
 fn hand_out<S: Key + Copy + Owned>(
   edit matches_of: Map<S, List<Frozen<Match>>>,
-  subscribers: Set<S>,
+  subscribers: Map<S, Level>,
   found: Frozen<Match>,
 ) {
   claim every s: S {
@@ -212,7 +232,7 @@ fn hand_out<S: Key + Copy + Owned>(
     }
   }
 
-  for subscriber in subscribers { matches_of.get_or_insert(subscriber, []).push(found) }
+  for subscriber, _ in subscribers { matches_of.get_or_insert(subscriber, []).push(found) }
 }
 
 // Moves the lists, where `map` would copy each one.

@@ -61,6 +61,28 @@ test "a pattern stays until its last subscriber has left" {
   expect index.lookup("a/b").is_empty() and index.covering().is_empty()
 }
 
+test "subscribing again replaces that subscription's level, and no other" {
+  var index = index_of([("ann", "a/+"), ("ann", "b")])
+  pattern = Pattern.parse("a/+")
+  expect index.level_of("ann", pattern) == 0 and index.level_of("bo", pattern) is none
+
+  _ = index.subscribe("bo", pattern, 1)
+  _ = index.subscribe("ann", pattern, each(0, 1, 2))
+  level: Level = each(0, 1, 2)
+  _ = index.subscribe("ann", pattern, level)
+  expect index.level_of("ann", pattern) == level
+  expect index.level_of("bo", pattern) == 1 and index.level_of("ann", Pattern.parse("b")) == 0
+
+  _ = index.subscribe("ann", pattern)
+  expect index.level_of("ann", pattern) == 0
+  _ = index.unsubscribe("bo", pattern)
+  expect index.level_of("bo", pattern) is none
+}
+
+test "only 0, 1 and 2 are levels" {
+  expect [-1, 0, 1, 2, 3].map(number => Level.of(number)) == [none, 0, 1, 2, none]
+}
+
 test "a subscriber's patterns are each listed once" {
   index = index_of([("ann", "a/+"), ("bo", "a/+"), ("ann", "#"), ("ann", "a/+"), ("bo", "b")])
   expect index.patterns_of("ann").map(pattern => pattern.text()).sorted() == ["#", "a/+"]
@@ -78,7 +100,7 @@ test "nothing is kept for subscribers that have left" {
   var index = index_of([("ann", "a/#"), ("ann", "b"), ("bo", "b")])
   _ = index.unsubscribe_all("ann")
   _ = index.unsubscribe("bo", Pattern.parse("b"))
-  expect index.subscribers.groups.is_empty() and index.patterns.groups.is_empty()
+  expect index.audiences.is_empty() and index.patterns.groups.is_empty()
 }
 
 test "a pattern and a topic can have any number of segments" {

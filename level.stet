@@ -1,0 +1,4 @@
+// The guarantee that a message is delivered with.
+
+// 0 is at most once, 1 is at least once, and 2 is exactly once.
+pub type Level = Int where 0 <= it <= 2
