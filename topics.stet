@@ -35,7 +35,14 @@ pub type TopicIndex<S: Key + Copy + Owned> {
 
 // A subscriber that's interested in a topic, with each of its patterns that matched, the most
 // specific first. A match is shared by all who have that pattern.
-pub data Recipient<S: Owned> { subscriber: S, matches: List<Frozen<Match>> }
+pub data Recipient<S: Owned> {
+  subscriber: S,
+  matches: List<Frozen<Match>>,
+  level: Level = 0,  // The highest among its own subscriptions that matched.
+}
+
+// What a lookup has found for one subscriber so far.
+type Delivery { matches: List<Frozen<Match>> = [], level: Level = 0 }
 
 pub data Match {
   pattern: Pattern,
@@ -176,6 +183,21 @@ pub fn TopicIndex.lookup(self, topic: Str) -> List<Recipient<S>> {
 
   claim every recipient in result { are_from(recipient.matches, topic.parts('/')) }
 
+  // Each comes at the highest level of its own subscriptions that match.
+  claim every recipient in result {
+    every p: Pattern {
+      if is_match(p, topic.parts('/')) and @level_of(recipient.subscriber, p) is some(wanted) {
+        wanted <= recipient.level
+      }
+    }
+  }
+
+  claim every recipient in result {
+    any p: Pattern {
+      is_match(p, topic.parts('/')) and @level_of(recipient.subscriber, p) == recipient.level
+    }
+  }
+
   // Nobody is returned twice.
   claim every j in 0..result.size {
     every i in 0..j { result[i].subscriber != result[j].subscriber }
@@ -201,50 +223,59 @@ pub fn TopicIndex.lookup(self, topic: Str) -> List<Recipient<S>> {
 
   segments = topic.split('/').list()
   patterns = @cover.filed.patterns_covering(Pattern.of_topic(topic))
-  var matches_of = Map<S, List<Frozen<Match>>>()
+  var deliveries = Map<S, Delivery>()
   for at, pattern in patterns {
-    invariant every _, matches in matches_of { are_from(matches, topic.parts('/')) }
+    invariant every _, delivery in deliveries { are_from(delivery.matches, topic.parts('/')) }
     invariant every s: S, p: Pattern {
-      is_listed(matches_of, s, p) == (@is_subscribed(s, p) and patterns[..at].has(p))
+      is_listed(deliveries, s, p) == (@is_subscribed(s, p) and patterns[..at].has(p))
     }
 
-    invariant every _, matches in matches_of { are_in_order(matches) }
+    invariant every _, delivery in deliveries { are_in_order(delivery.matches) }
+    invariant every s, delivery in deliveries { @is_highest(delivery.level, s, patterns[..at]) }
 
     prove patterns.has(pattern)
     prove every earlier in patterns[..at] { is_more_specific(earlier, pattern) }
     found = Frozen.of(Match.of(pattern, segments))
-    hand_out(edit matches_of, @audiences[pattern].levels, found)
+    hand_out(edit deliveries, @audiences[pattern].levels, found)
   }
 
-  into_recipients(matches_of)
+  into_recipients(deliveries)
 }
 
 fn hand_out<S: Key + Copy + Owned>(
-  edit matches_of: Map<S, List<Frozen<Match>>>,
-  subscribers: Map<S, Level>,
+  edit deliveries: Map<S, Delivery>,
+  levels: Map<S, Level>,
   found: Frozen<Match>,
 ) {
   claim every s: S {
-    if subscribers.has(s) {
-      matches_of.get(s) is some(matches) and matches == ((old matches_of).get(s) else []) + [found]
+    if levels.get(s) is some(wanted) {
+      earlier = (old deliveries).get(s) else Delivery {}
+      deliveries.get(s) is some(delivery)
+        and delivery.matches == earlier.matches + [found]
+        and delivery.level == max(earlier.level, wanted)
     } else {
-      matches_of.get(s) == (old matches_of).get(s)
+      deliveries.get(s) == (old deliveries).get(s)
     }
   }
 
-  for subscriber, _ in subscribers { matches_of.get_or_insert(subscriber, []).push(found) }
+  for subscriber, wanted in levels {
+    edit delivery = deliveries.get_or_insert(subscriber, Delivery {})
+    delivery.matches.push(found)
+    delivery.level = max(delivery.level, wanted)
+  }
 }
 
 // Moves the lists, where `map` would copy each one.
-fn into_recipients<S: Key + Copy + Owned>(
-  take matches_of: Map<S, List<Frozen<Match>>>,
-) -> List<Recipient<S>> {
-  claim result == (old matches_of).entry_list()
-    .map(entry => Recipient { subscriber: entry.key, matches: entry.value })
+fn into_recipients<S: Key + Copy + Owned>(take deliveries: Map<S, Delivery>) -> List<Recipient<S>> {
+  claim result == (old deliveries).entry_list().map(entry => Recipient {
+    subscriber: entry.key,
+    matches: entry.value.matches,
+    level: entry.value.level,
+  })
 
   var recipients = List<Recipient<S>>()
-  for (subscriber, matches) in take matches_of.into_list() {
-    recipients.push(Recipient { subscriber, matches })
+  for (subscriber, Delivery { matches, level }) in take deliveries.into_list() {
+    recipients.push(Recipient { subscriber, matches, level })
   }
 
   recipients
@@ -291,9 +322,17 @@ spec fn has_pattern(matches: [Frozen<Match>], pattern: Pattern) -> Bool {
 }
 
 spec fn is_listed<S: Key + Copy + Owned>(
-  matches_of: Map<S, List<Frozen<Match>>>,
+  deliveries: Map<S, Delivery>,
   subscriber: S,
   pattern: Pattern,
 ) -> Bool {
-  matches_of.get(subscriber) is some(matches) and has_pattern(matches, pattern)
+  deliveries.get(subscriber) is some(delivery) and has_pattern(delivery.matches, pattern)
+}
+
+// Whether this is the highest level at which a subscriber has any of these patterns.
+spec fn TopicIndex.is_highest(self, level: Level, subscriber: S, patterns: [Pattern]) -> Bool {
+  (any pattern in patterns { @level_of(subscriber, pattern) == level })
+    and every pattern in patterns {
+      if @level_of(subscriber, pattern) is some(wanted) { wanted <= level }
+    }
 }

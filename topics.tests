@@ -112,20 +112,25 @@ test "a pattern and a topic can have any number of segments" {
 }
 
 type Name = ann | bo | cy
-type Subscriptions = Set<(Name, Text)>
+type Subscriptions = Map<(Name, Text), Level>
 
 // A number picks one of the model's patterns, or for `share` and `end`, a subscription so far.
 type Step = subscribe(Name, u8) | share(Name, u8) | unsubscribe(Name, u8) | end(u8) | leave(Name)
 
-// Takes a step in both the index and the model.
-fn take_step(edit index: TopicIndex<Name>, edit filed: Subscriptions, step: Step) -> Change {
+// Takes a step in both the index and the model. The level is for a step that subscribes.
+fn take_step(
+  edit index: TopicIndex<Name>,
+  edit filed: Subscriptions,
+  step: Step,
+  level: Level = 0,
+) -> Change {
   (name, text) = match step {
     :share(name, pick) if not filed.is_empty() =>
       (name, copy filed.key_at(Int(pick) % filed.size).1)
     :end(pick) if not filed.is_empty() => copy filed.key_at(Int(pick) % filed.size)
     :end(_) => return Change {}
     :leave(name) => {
-      filed.retain(((other, _)) => other != name)
+      filed.retain(((other, _), _) => other != name)
       return index.unsubscribe_all(name)
     }
     :subscribe(name, pick) | :share(name, pick) | :unsubscribe(name, pick) =>
@@ -133,8 +138,8 @@ fn take_step(edit index: TopicIndex<Name>, edit filed: Subscriptions, step: Step
   }
 
   if step is :subscribe(_, _) | :share(_, _) {
-    filed.add((name, text))
-    index.subscribe(name, Pattern.parse(text))
+    filed[(name, text)] = level
+    index.subscribe(name, Pattern.parse(text), level)
   } else {
     filed.swap_remove((name, text))
     index.unsubscribe(name, Pattern.parse(text))
@@ -150,35 +155,39 @@ test "an upstream source that follows the changes has the covering patterns" (st
     upstream.add_all(texts_of(change.appeared))
     upstream.remove_all(texts_of(change.disappeared))
 
-    patterns = Set.of(filed.map(((_, text)) => text))
+    patterns = Set.of(filed.map(((_, text), _) => text))
     expect upstream == model.covering(patterns) and upstream == texts_of(index.covering())
     expect model.topics_matching(upstream) == model.topics_matching(patterns)
   }
 }
 
-test "lookups agree with trying every subscription" (steps: List<Step>) {
+test "lookups agree with trying every subscription" (steps: List<(Step, Level)>) {
   var index = TopicIndex<Name>.new(), filed = Subscriptions()
-  for step in steps { _ = take_step(edit index, edit filed, step) }
+  for (step, level) in steps { _ = take_step(edit index, edit filed, step, level) }
 
   for text in model.patterns {
     for name in Name.all {
       expect index.is_subscribed(name, Pattern.parse(text)) == filed.has((name, text))
+      expect index.level_of(name, Pattern.parse(text)) == filed.get((name, text))
       expect index.patterns_of(name).has(Pattern.parse(text)) == filed.has((name, text))
     }
   }
 
   for name in Name.all {
-    expect index.patterns_of(name).size == filed.count(((other, _)) => other == name)
+    expect index.patterns_of(name).size == filed.count(((other, _), _) => other == name)
   }
 
   for topic in model.topics {
     recipients = index.lookup(topic)
-    expected = filed.filter(((_, text)) => model.matches(text, topic))
-    expect recipients.size == Set.of(expected.map(((name, _)) => name)).size
+    expected = filed.filter(((_, text), _) => model.matches(text, topic))
+    expect recipients.size == Set.of(expected.map(((name, _), _) => name)).size
     expect recipients.sum(recipient => recipient.matches.size) == expected.size
 
-    var returned = Subscriptions()
+    var returned = Set<(Name, Text)>()
     for recipient in recipients {
+      own = expected.filter(((name, _), _) => name == recipient.subscriber)
+      expect own.values().max() == recipient.level
+
       texts = recipient.matches.map(found => found.pattern.text())
       expect texts == model.most_specific_first(texts)
       for at, found in recipient.matches {
@@ -191,6 +200,6 @@ test "lookups agree with trying every subscription" (steps: List<Step>) {
       }
     }
 
-    expect returned == expected
+    expect returned == Set.of(expected.keys())
   }
 }
