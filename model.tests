@@ -50,6 +50,15 @@ pub fn covers(wide: Str, narrow: Str) -> Bool {
   topics_of[wide].has_all(topics_of[narrow]) and not (wide == "+/#" and narrow == "#")
 }
 
+// Each pattern's level.
+pub type Levels = Map<Text, Int>
+
+// Whether one filed pattern keeps another from being a covering one, given whether it covers it.
+pub fn displaces(filed: Levels, wide: Str, narrow: Str, is_cover: Bool) -> Bool {
+  if wide == "+/#" and narrow == "#" { return filed[wide] > filed[narrow] }
+  wide != narrow and is_cover and filed[wide] >= filed[narrow]
+}
+
 // Returns those of the patterns that no other one covers.
 pub fn covering(filed: Set<Text>) -> Set<Text> {
   filed.filter(narrow => not filed.any(wide => wide != narrow and covers(wide, narrow)))

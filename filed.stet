@@ -1,0 +1,94 @@
+// The filed patterns, each with its level, and the rule by which one displaces another.
+
+import ./level { Level }
+import ./pattern { Pattern, is_as_wide, is_cover }
+import ./trie { Trie }
+
+// Levels of 0 are left out, so a program that gives no level pays nothing for them.
+pub type Filed { pub readonly trie: Trie, nonzero_levels: Map<Pattern, Level> }
+
+pub fn Filed.new() -> Filed {
+  claim every pattern: Pattern { result.get(pattern) is none }
+
+  Filed { trie: Trie.new(), nonzero_levels: Map() }
+}
+
+// Returns a pattern's level, or none if it isn't filed.
+pub spec fn Filed.get(self, pattern: Pattern) -> Level? {
+  opaque
+
+  if @trie.has(pattern) { @nonzero_levels.get(pattern) else 0 } else { none }
+}
+
+// Returns the level of a pattern that's filed.
+pub fn Filed.level_of(self, pattern: Pattern) -> Level {
+  claim if @get(pattern) is some(level) { result == level }
+
+  @nonzero_levels.get(pattern) else 0
+}
+
+// Moves a pattern from one level to another, where none means that it isn't filed.
+pub fn Filed.put(edit self, pattern: Pattern, from: Level?, to: Level?) {
+  proved require @get(pattern) == from
+  claim every other: Pattern {
+    @get(other) == if other == pattern { to } else { (old self).get(other) }
+  }
+
+  if to is none { @trie.remove(pattern) } else if from is none { @trie.add(pattern) }
+
+  if to is some(level) and level > 0 {
+    @nonzero_levels[pattern] = level
+  } else {
+    @nonzero_levels.swap_remove(pattern)
+  }
+}
+
+// Whether a filed pattern would displace this one at this level.
+pub fn Filed.displaces(self, pattern: Pattern, level: Level) -> Bool {
+  claim result == @is_displacing(pattern, level)
+
+  @trie.patterns_covering(pattern.narrowest_twin())
+    .any(wide => outranks(wide, @level_of(wide), pattern, level))
+}
+
+pub spec fn Filed.is_displacing(self, pattern: Pattern, level: Level) -> Bool {
+  opaque
+
+  any wide: Pattern {
+    @get(wide) is some(wide_level) and is_displaced(pattern, level, wide, wide_level)
+  }
+}
+
+// Returns the filed patterns that match no topic but this one's, whatever their levels.
+pub fn Filed.within(self, wide: Pattern) -> List<Pattern> {
+  claim every narrow: Pattern {
+    result.has(narrow) == (@get(narrow) is not none and is_as_wide(wide, narrow))
+  }
+
+  @trie.patterns_covered_by(wide.widest_twin())
+}
+
+// Whether a pattern displaces one that's within it. At equal levels, nothing displaces "#".
+pub fn outranks(wide: Pattern, wide_level: Level, narrow: Pattern, narrow_level: Level) -> Bool {
+  claim if is_as_wide(wide, narrow) {
+    result == is_displaced(narrow, narrow_level, wide, wide_level)
+  }
+
+  wide != narrow
+    and (wide_level > narrow_level or (wide_level == narrow_level and narrow.stem.size > 0))
+}
+
+// Whether one pattern is kept from being a covering one by another. That takes a cover whose level
+// is at least as high, or for "#", a "+/#" whose level is higher.
+pub spec fn is_displaced(
+  narrow: Pattern,
+  narrow_level: Level,
+  wide: Pattern,
+  wide_level: Level,
+) -> Bool {
+  opaque
+
+  wide != narrow
+    and ((is_cover(wide, narrow) and wide_level >= narrow_level)
+      or (is_as_wide(wide, narrow) and wide_level > narrow_level))
+}
