@@ -1,20 +1,59 @@
-// Keeps track of which patterns in a collection no other single one covers.
+// Keeps track of which patterns in a collection no other single one covers at as high a level.
 
 part proofs/cover
 
-import ./pattern { Pattern, Segment, cover_is_an_order, covers_up_to, is_cover, is_match }
+import ./filed { Filed, is_displaced, outranks }
+import ./level { Level }
+import ./pattern {
+  Pattern, Segment, cover_is_an_order, covers_up_to, is_as_wide, is_cover, is_match,
+}
 import ./trie { Trie }
 
-// What one call did to the covering patterns.
-pub data Change { appeared: Set<Pattern> = Set(), disappeared: Set<Pattern> = Set() }
+// What one call did to the covering patterns. No pattern is in two of the sets. A hub should act on
+// those that appeared, then those that changed, and then those that disappeared.
+pub data Change {
+  appeared: Set<Pattern> = Set(),
+  disappeared: Set<Pattern> = Set(),
+  changed: Set<Pattern> = Set(),  // Those that stayed covering, at a new level.
 
-pub fn Change.is_empty(self) -> Bool { @appeared.is_empty() and @disappeared.is_empty() }
+  // What `level_of` reads. With 0 left out, a change without levels is just its two sets.
+  nonzero_levels: Map<Pattern, Level> = Map(),
+}
+
+pub fn Change.is_empty(self) -> Bool {
+  @appeared.is_empty() and @changed.is_empty() and @disappeared.is_empty()
+}
+
+// Returns the new level of a pattern that appeared or changed.
+pub fn Change.level_of(self, pattern: Pattern) -> Level {
+  require @appeared.has(pattern) or @changed.has(pattern)
+
+  @nonzero_levels.get(pattern) else 0
+}
+
+fn Change.note_level(edit self, pattern: Pattern, level: Level) {
+  if level > 0 { @nonzero_levels[pattern] = level }
+}
+
+pub spec fn Change.has(self, pattern: Pattern) -> Bool {
+  @appeared.has(pattern) or @changed.has(pattern) or @disappeared.has(pattern)
+}
 
 // Whether this is exactly the difference between two sets.
 pub spec fn Change.is_between(self, before: Set<Pattern>, after: Set<Pattern>) -> Bool {
   every pattern: Pattern {
     @appeared.has(pattern) == (after.has(pattern) and not before.has(pattern))
       and @disappeared.has(pattern) == (before.has(pattern) and not after.has(pattern))
+  }
+}
+
+// Whether this has exactly the patterns whose level as a covering one changed, and the new levels
+// of those and of the ones that appeared.
+internal spec fn Change.has_levels_between(self, before: Cover, after: Cover) -> Bool {
+  every pattern: Pattern {
+    (from, to) = (before.level_of(pattern), after.level_of(pattern))
+    @changed.has(pattern) == (from is not none and to is not none and from != to)
+      and @nonzero_levels.get(pattern) == if from != to and to != 0 { to } else { none }
   }
 }
 
@@ -50,81 +89,110 @@ internal fn Change.include(edit self, next: Change) {
   }
 }
 
-pub type Cover { pub readonly filed: Trie, pub readonly covering: Set<Pattern> }
+pub type Cover { pub readonly filed: Filed, pub readonly covering: Set<Pattern> }
   claim every pattern: Pattern { @covering.has(pattern) == is_uncovered(@filed, pattern) }
 
-spec fn is_uncovered(filed: Trie, pattern: Pattern) -> Bool {
+spec fn is_uncovered(filed: Filed, pattern: Pattern) -> Bool {
   opaque
 
-  filed.has(pattern) and every wide: Pattern {
-    if filed.has(wide) and is_cover(wide, pattern) { wide == pattern }
-  }
+  filed.get(pattern) is some(level) and not filed.is_displacing(pattern, level)
+}
+
+// Returns a covering pattern's level, or none for any other pattern.
+pub spec fn Cover.level_of(self, pattern: Pattern) -> Level? {
+  if @covering.has(pattern) { @filed.get(pattern) } else { none }
 }
 
 pub fn Cover.new() -> Cover {
-  claim every pattern: Pattern { not result.filed.has(pattern) }
+  claim every pattern: Pattern { result.filed.get(pattern) is none }
 
-  Cover { filed: Trie.new(), covering: Set() }
+  Cover { filed: Filed.new(), covering: Set() }
 }
 
-// Files a pattern. Unless it's covered, it takes the place of the covering patterns that it covers.
-pub fn Cover.add(edit self, pattern: Pattern) -> Change {
+// Moves a pattern from one level to another, where none means that it isn't filed.
+pub fn Cover.put(edit self, pattern: Pattern, from: Level?, to: Level?) -> Change {
+  proved require @filed.get(pattern) == from
   claim every other: Pattern {
-    @filed.has(other) == (other == pattern or (old @filed).has(other))
+    @filed.get(other) == if other == pattern { to } else { (old @filed).get(other) }
   }
 
-  claim result.is_between(old @covering, @covering)
+  claim result.is_between(old @covering, @covering) and result.has_levels_between(old self, self)
 
-  // That search can visit the whole trie, so it's only for a pattern that starts covering.
-  claim result.appeared.has(pattern) or Trie.patterns_covered_by never called
+  // That search can visit the whole trie, so it's only for a pattern that the change reports.
+  claim result.has(pattern) or Trie.patterns_covered_by never called
 
-  var change = Change {}
-  if not has_cover(@filed, pattern) {
-    change.appeared.add(pattern)
-    change.disappeared =
-      Set.of(@filed.patterns_covered_by(pattern).filter(narrow => @covering.has(narrow)))
-  }
-
-  @filed.add(pattern)
-  proof after_adding(old @filed, @filed, pattern)
-  apply(edit @covering, change)
-  change
+  if to is some(level) and level > (from else -1) { return @raise(pattern, from, level) }
+  if from is some(level) and level > (to else -1) { return @lower(pattern, level, to) }
+  Change {}
 }
 
-// Removes a pattern. If it was a covering one, those that only it covered take its place.
-pub fn Cover.remove(edit self, pattern: Pattern) -> Change {
+// Files a pattern or raises its level. Unless it's covered, it takes the place of the covering
+// patterns that it now displaces.
+fn Cover.raise(edit self, pattern: Pattern, from: Level?, to: Level) -> Change {
+  proved require @filed.get(pattern) == from and to > (from else -1)
   claim every other: Pattern {
-    @filed.has(other) == (other != pattern and (old @filed).has(other))
+    @filed.get(other) == if other == pattern { to } else { (old @filed).get(other) }
   }
 
-  claim result.is_between(old @covering, @covering)
-  claim result.disappeared.has(pattern) or Trie.patterns_covered_by never called
-
-  @filed.remove(pattern)
-  proof after_removing(old @filed, @filed, pattern)
+  claim result.is_between(old @covering, @covering) and result.has_levels_between(old self, self)
+  claim result.has(pattern) or Trie.patterns_covered_by never called
 
   var change = Change {}
-  if @covering.has(pattern) {
-    change.disappeared.add(pattern)
-    change.appeared = Set.of(
-      @filed.patterns_covered_by(pattern).filter(narrow => has_no_other_cover(@filed, narrow))
+  if not @filed.displaces(pattern, to) {
+    if from is not none and @covering.has(pattern) {
+      change.changed.add(pattern)
+    } else {
+      change.appeared.add(pattern)
+    }
+
+    change.note_level(pattern, to)
+    change.disappeared = Set.of(
+      @filed.within(pattern).filter(
+        narrow => @covering.has(narrow) and outranks(pattern, to, narrow, @filed.level_of(narrow))
+      )
     )
   }
 
+  @filed.put(pattern, from, to)
+  proof after_raising(old @filed, @filed, pattern, to)
   apply(edit @covering, change)
   change
 }
 
-fn has_cover(filed: Trie, pattern: Pattern) -> Bool {
-  claim result == is_covered(filed, pattern)
+// Removes a pattern or lowers its level. If it was a covering one, those that only it displaced
+// take its place, or join it.
+fn Cover.lower(edit self, pattern: Pattern, from: Level, to: Level?) -> Change {
+  proved require @filed.get(pattern) == from and from > (to else -1)
+  claim every other: Pattern {
+    @filed.get(other) == if other == pattern { to } else { (old @filed).get(other) }
+  }
 
-  not filed.patterns_covering(pattern).is_empty()
-}
+  claim result.is_between(old @covering, @covering) and result.has_levels_between(old self, self)
+  claim result.has(pattern) or Trie.patterns_covered_by never called
 
-fn has_no_other_cover(filed: Trie, pattern: Pattern) -> Bool {
-  claim if filed.has(pattern) { result == is_uncovered(filed, pattern) }
+  @filed.put(pattern, from, to)
+  proof after_lowering(old @filed, @filed, pattern, from)
 
-  filed.patterns_covering(pattern).all(wide => wide == pattern)
+  var change = Change {}
+  if @covering.has(pattern) {
+    if to is some(level) and not @filed.displaces(pattern, level) {
+      change.changed.add(pattern)
+      change.note_level(pattern, level)
+    } else {
+      change.disappeared.add(pattern)
+    }
+
+    for narrow in @filed.within(pattern) {
+      level = @filed.level_of(narrow)
+      if outranks(pattern, from, narrow, level) and not @filed.displaces(narrow, level) {
+        change.appeared.add(narrow)
+        change.note_level(narrow, level)
+      }
+    }
+  }
+
+  apply(edit @covering, change)
+  change
 }
 
 fn apply(edit covering: Set<Pattern>, change: Change) {

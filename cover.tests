@@ -1,5 +1,18 @@
 import ./model
 
+// These are for the tests in which every level is 0.
+fn Cover.add(edit self, pattern: Pattern) -> Change {
+  @put(pattern, @zero_if_filed(pattern), to: 0)
+}
+
+fn Cover.remove(edit self, pattern: Pattern) -> Change {
+  @put(pattern, @zero_if_filed(pattern), to: none)
+}
+
+fn Cover.zero_if_filed(self, pattern: Pattern) -> Level? {
+  if @filed.within(pattern).has(pattern) { 0 } else { none }
+}
+
 fn cover_of(texts: [Text]) -> Cover {
   var cover = Cover.new()
   for text in texts { _ = cover.add(Pattern.parse(text)) }
@@ -53,5 +66,51 @@ test "each change is the difference in the model's covering patterns" (steps: Li
     expect reported == change(after.difference(before).keys(), before.difference(after).keys())
     expect reported.is_empty() == (before == after)
     expect model.topics_matching(after) == model.topics_matching(filed)
+  }
+}
+
+// Takes a pattern to a level in both the cover and the model, and compares them.
+fn expect_put(edit cover: Cover, edit filed: model.Levels, text: Text, to: Level?) {
+  before = model.covering_levels(filed)
+  reported = cover.put(Pattern.parse(text), from: filed.get(text).map(level => Level(level)), to)
+  if to is some(level) { filed[text] = level } else { filed.swap_remove(text) }
+
+  after = model.covering_levels(filed)
+  asked = after.filter((other, level) => before.get(other) != level)
+  expect cover.covering == parsed(after.keys())
+  expect reported.appeared == parsed(asked.keys().filter(other => not before.has(other)))
+  expect reported.changed == parsed(asked.keys().filter(other => before.has(other)))
+  expect reported.disappeared == parsed(before.keys().filter(other => not after.has(other)))
+  for other, level in asked { expect reported.level_of(Pattern.parse(other)) == level }
+  expect reported.is_empty() == (before == after)
+}
+
+test "each change of level is the difference in the model's covering patterns" (
+  steps: List<(u8, Bool, Level?)>,
+) {
+  var cover = Cover.new(), filed = model.Levels()
+  for (pick, is_filed, to) in steps {
+    text: Text = if is_filed and not filed.is_empty() {
+      filed.key_at(Int(pick) % filed.size)
+    } else {
+      model.pattern(pick)
+    }
+
+    expect_put(edit cover, edit filed, text, to)
+  }
+
+  expect model.topic_levels(model.covering_levels(filed)) == model.topic_levels(filed)
+}
+
+test "every move of one pattern agrees with the model, wherever the twins and two others stand" {
+  texts: List<Text> = ["#", "+/#", "a/#", "a"]
+  levels: List<Level?> = [none, 0, 1, 2]
+  var cover = Cover.new(), filed = model.Levels()
+  for text in texts { expect_put(edit cover, edit filed, text, levels[each(0..4)]) }
+  for text in texts {
+    for to in levels {
+      var moved = copy cover, moved_model = copy filed
+      expect_put(edit moved, edit moved_model, text, to)
+    }
   }
 }

@@ -64,6 +64,28 @@ pub fn covering(filed: Set<Text>) -> Set<Text> {
   filed.filter(narrow => not filed.any(wide => wide != narrow and covers(wide, narrow)))
 }
 
+// Returns those of the patterns that no other one displaces, with their levels.
+pub fn covering_levels(filed: Levels) -> Levels {
+  filed.filter(
+    (narrow, _) => not filed.any((wide, _) => displaces(filed, wide, narrow, covers(wide, narrow)))
+  )
+}
+
+// Returns the highest level at which the patterns match each of the small world's topics.
+pub fn topic_levels(filed: Levels) -> Map<Text, Int> {
+  highest(
+    filed.entry_list()
+      .flat_map(entry => topics_of[entry.key].map(topic => (copy topic, entry.value)))
+  )
+}
+
+// Keeps the highest of the levels that each text comes with.
+pub fn highest(pairs: [(Text, Int)]) -> Map<Text, Int> {
+  var levels = Map<Text, Int>()
+  for (text, level) in pairs { levels[text] = max(level, levels.get(text) else level) }
+  levels
+}
+
 // Returns the small world's topics that any of the patterns match.
 pub fn topics_matching(filed: Set<Text>) -> Set<Text> {
   var matched = Set<Text>()

@@ -27,7 +27,9 @@ pub type TopicIndex<S: Key + Copy + Owned> {
   patterns: MultiMap<S, Pattern>,
 }
   claim every _, audience in @audiences { not audience.levels.is_empty() }
-  claim every pattern: Pattern { @cover.filed.has(pattern) == @audiences.has(pattern) }
+  claim every pattern: Pattern {
+    (@cover.filed.get(pattern) is not none) == @audiences.has(pattern)
+  }
   claim every subscriber: S, pattern: Pattern {
     @patterns.has(subscriber, pattern)
       == (@audiences.get(pattern) is some(audience) and audience.levels.has(subscriber))
@@ -88,10 +90,12 @@ pub fn TopicIndex.covering(self) -> read Set<Pattern> {
     (any wide in result { is_match(wide, topic.parts('/')) })
       == any pattern: Pattern { @is_filed(pattern) and is_match(pattern, topic.parts('/')) }
   } by {
-    covering_matches_the_same_topics(@cover, topic.parts('/'))
+    covering_matches_the_same_topics(@cover, topic.parts('/'), 0)
   }
 
-  prove every pattern: Pattern { @is_filed(pattern) == @cover.filed.has(pattern) } by {
+  prove every pattern: Pattern {
+    @is_filed(pattern) == (@cover.filed.get(pattern) is not none)
+  } by {
     prove if @audiences.get(pattern) is some(audience) {
       @is_subscribed(audience.levels.key_at(0), pattern)
     }
@@ -123,7 +127,7 @@ pub fn TopicIndex.subscribe(
   is_new = not @audiences.has(pattern)
   @audiences.get_or_insert(pattern, Audience.new()).put(subscriber, level)
   @patterns.add(subscriber, pattern)
-  if is_new { @cover.add(pattern) } else { Change {} }
+  if is_new { @cover.put(pattern, from: none, to: 0) } else { Change {} }
 }
 
 // Ends a subscription, if there is one. The pattern stays until its last subscriber has left.
@@ -142,7 +146,7 @@ pub fn TopicIndex.unsubscribe(edit self, subscriber: S, pattern: Pattern) -> Cha
   if not audience.levels.is_empty() { return Change {} }
 
   @audiences.swap_remove(pattern)
-  @cover.remove(pattern)
+  @cover.put(pattern, from: 0, to: none)
 }
 
 // Ends all of a subscriber's subscriptions as one change, so a pattern of its own that would be
@@ -222,7 +226,7 @@ pub fn TopicIndex.lookup(self, topic: Str) -> List<Recipient<S>> {
   claim Trie.patterns_covering.calls.size == 1 and Trie.patterns_covered_by never called
 
   segments = topic.split('/').list()
-  patterns = @cover.filed.patterns_covering(Pattern.of_topic(topic))
+  patterns = @cover.filed.trie.patterns_covering(Pattern.of_topic(topic))
   var deliveries = Map<S, Delivery>()
   for at, pattern in patterns {
     invariant every _, delivery in deliveries { are_from(delivery.matches, topic.parts('/')) }

@@ -1,59 +1,88 @@
-// How one pattern's coming or going changes which are uncovered, and why those few are enough.
+// How one pattern's level changes which are uncovered, and why those few are enough.
 
 part of cover
 
-// Whether a filed pattern, which may be this very one, covers it.
-spec fn is_covered(filed: Trie, pattern: Pattern) -> Bool {
-  opaque
+// Displacing is an order on patterns at their levels, and a wider gap in levels never undoes it.
+proof fn displacing_is_an_order() {
+  claim every a: Pattern, i: Level, j: Level { not is_displaced(a, i, a, j) }
+  claim every a: Pattern, b: Pattern, i: Level, j: Level {
+    if is_displaced(a, i, b, j) { is_as_wide(b, a) and i <= j and not is_displaced(b, j, a, i) }
+  }
 
-  any wide: Pattern { filed.has(wide) and is_cover(wide, pattern) }
+  claim every a: Pattern, b: Pattern, i: Level, j: Level, k: Level {
+    if is_displaced(a, i, b, j) {
+      (k < j or is_displaced(a, i, b, k)) and (k > i or is_displaced(a, k, b, j))
+    }
+  }
+
+  claim every a: Pattern, b: Pattern, c: Pattern, i: Level, j: Level, k: Level {
+    if is_displaced(a, i, b, j) and is_displaced(b, j, c, k) and a != c { is_displaced(a, i, c, k) }
+  }
+
+  cover_is_an_order()
 }
 
-proof fn after_adding(before: Trie, after: Trie, added: Pattern) {
-  require every other: Pattern { after.has(other) == (other == added or before.has(other)) }
+proof fn after_raising(before: Filed, after: Filed, raised: Pattern, to: Level) {
+  require to > (before.get(raised) else -1)
+  require every other: Pattern {
+    after.get(other) == if other == raised { to } else { before.get(other) }
+  }
 
-  claim is_covered(before, added) or not is_uncovered(before, added)
+  claim not (before.is_displacing(raised, to) and is_uncovered(before, raised))
   claim every other: Pattern {
     is_uncovered(after, other)
-      == if is_covered(before, added) {
+      == if before.is_displacing(raised, to) {
         is_uncovered(before, other)
       } else {
-        other == added or (is_uncovered(before, other) and not is_cover(added, other))
+        other == raised
+          or (is_uncovered(before, other)
+            and before.get(other) is some(level)
+            and not is_displaced(other, level, raised, to))
       }
   }
 
-  cover_is_an_order()
+  displacing_is_an_order()
 }
 
-proof fn after_removing(before: Trie, after: Trie, removed: Pattern) {
-  require every other: Pattern { after.has(other) == (other != removed and before.has(other)) }
+proof fn after_lowering(before: Filed, after: Filed, lowered: Pattern, from: Level) {
+  require before.get(lowered) == from and from > (after.get(lowered) else -1)
+  require every other: Pattern { other == lowered or after.get(other) == before.get(other) }
 
-  claim not is_uncovered(after, removed)
+  claim is_uncovered(before, lowered) or not is_uncovered(after, lowered)
   claim every other: Pattern {
-    if is_uncovered(before, removed) and is_cover(removed, other) {
-      other == removed or not is_uncovered(before, other)
+    if is_uncovered(before, lowered)
+        and before.get(other) is some(level)
+        and is_displaced(other, level, lowered, from) {
+      not is_uncovered(before, other)
     } else {
-      is_uncovered(after, other) == is_uncovered(before, other)
+      other == lowered or is_uncovered(after, other) == is_uncovered(before, other)
     }
   }
 
-  cover_is_an_order()
+  displacing_is_an_order()
 }
 
-// Every filed pattern is a covering one, or is covered by one. This finds it, by going to a wider
-// pattern for as long as there is one.
-proof fn covering_pattern_exists(cover: Cover, pattern: Pattern) {
-  require cover.filed.has(pattern)
-  decreases narrowness(pattern)
-  claim any wide in cover.covering { is_cover(wide, pattern) }
+// Whether a covering pattern matches all of this one's topics, at this level or above.
+spec fn Cover.serves(self, pattern: Pattern, level: Level) -> Bool {
+  any wide in @covering {
+    is_as_wide(wide, pattern) and (@filed.get(wide) else -1) >= level
+  }
+}
 
-  prove every wider: Pattern {
-    if cover.filed.has(wider) and is_cover(wider, pattern) and wider != pattern {
-      any wide in cover.covering { is_cover(wide, pattern) }
+// Every filed pattern is a covering one, or is displaced by one. This finds it, by going to a
+// higher or a wider pattern for as long as there is one.
+proof fn covering_pattern_exists(cover: Cover, pattern: Pattern, level: Level) {
+  require cover.filed.get(pattern) == level
+  decreases (2 - level, narrowness(pattern))
+  claim cover.serves(pattern, level)
+
+  prove every wider: Pattern, higher: Level {
+    if cover.filed.get(wider) == higher and is_displaced(pattern, level, wider, higher) {
+      cover.serves(pattern, level)
     }
   } by {
-    wider_is_less_narrow(wider, pattern)
-    covering_pattern_exists(cover, wider)
+    if higher == level { wider_is_less_narrow(wider, pattern) }
+    covering_pattern_exists(cover, wider, higher)
   }
 }
 
@@ -87,16 +116,24 @@ proof fn wider_weighs_less(wide: [Segment], narrow: [Segment], count: Int, narro
   }
 }
 
-// A hub that forwards only the covering patterns misses no topic, and gets none that nobody wants.
-pub proof fn covering_matches_the_same_topics(cover: Cover, topic: [[u8]]) {
-  claim (any wide in cover.covering { is_match(wide, topic) })
-    == any pattern: Pattern { cover.filed.has(pattern) and is_match(pattern, topic) }
+// A hub that forwards only the covering patterns gets each topic at the highest level that's
+// wanted. It misses none, and gets none that nobody wants.
+pub proof fn covering_matches_the_same_topics(cover: Cover, topic: [[u8]], level: Level) {
+  require topic.size > 0
+  claim (any wide in cover.covering {
+    is_match(wide, topic) and (cover.filed.get(wide) else -1) >= level
+  })
+    == any pattern: Pattern {
+      is_match(pattern, topic) and (cover.filed.get(pattern) else -1) >= level
+    }
 
-  prove every pattern: Pattern {
-    if cover.filed.has(pattern) and is_match(pattern, topic) {
-      any wide in cover.covering { is_match(wide, topic) }
+  prove every pattern: Pattern, wanted: Level {
+    if cover.filed.get(pattern) == wanted and is_match(pattern, topic) {
+      any wide in cover.covering {
+        is_match(wide, topic) and (cover.filed.get(wide) else -1) >= wanted
+      }
     }
   } by {
-    covering_pattern_exists(cover, pattern)
+    covering_pattern_exists(cover, pattern, wanted)
   }
 }
