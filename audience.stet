@@ -5,13 +5,28 @@ import ./peak { Peak }
 
 pub type Audience<S: Key + Copy + Owned> {
   pub readonly levels: Map<S, Level> = Map(),
+  counts: [Int; 3] = [0; 3],  // How many are at each level, so the highest takes no search.
   peak: Peak = Peak.new(),
 }
+  claim every level: Level {
+    @counts[level] == @levels.values().count(other => other == level)
+  }
 
 pub fn Audience.new() -> Audience<S> {
   claim result.levels.is_empty()
 
   Audience {}
+}
+
+// Returns the highest level among the subscribers, or none if there are none.
+pub fn Audience.level(self) -> Level? {
+  claim (result is none) == @levels.is_empty()
+  claim if result is some(highest) {
+    (any _, level in @levels { level == highest })
+      and every _, level in @levels { level <= highest }
+  }
+
+  if @counts[2] > 0 { 2 } else if @counts[1] > 0 { 1 } else if @counts[0] > 0 { 0 } else { none }
 }
 
 // Adds a subscriber, or replaces its level.
@@ -21,7 +36,8 @@ pub fn Audience.put(edit self, subscriber: S, level: Level) {
     other == subscriber or @levels.get(other) == (old @levels).get(other)
   }
 
-  @levels[subscriber] = level
+  if @levels.put(subscriber, level) is some(replaced) { @counts[replaced] -= 1 }
+  @counts[level] += 1
 }
 
 pub fn Audience.remove(edit self, subscriber: S) {
@@ -30,6 +46,7 @@ pub fn Audience.remove(edit self, subscriber: S) {
     other == subscriber or @levels.get(other) == (old @levels).get(other)
   }
 
-  @levels.swap_remove(subscriber)
+  level = @levels.swap_remove(subscriber) else return
+  @counts[level] -= 1
   if not @levels.is_empty() and @peak.should_shrink(@levels.size) { @levels.shrink_to_fit() }
 }

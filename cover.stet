@@ -57,12 +57,37 @@ internal spec fn Change.has_levels_between(self, before: Cover, after: Cover) ->
   }
 }
 
-// Folds in the change that came next. A pattern that came and went, or went and came, drops out.
+// Folds in the change that came next, where neither raised a level. A pattern that came and went
+// drops out. One that went did so because its level fell, so if it comes back, it has changed.
 internal fn Change.include(edit self, next: Change) {
   claim every before: Set<Pattern>, between: Set<Pattern>, after: Set<Pattern> {
     if (old self).is_between(before, between) and next.is_between(between, after) {
       @is_between(before, after)
     }
+  }
+
+  claim every pattern: Pattern {
+    @changed.has(pattern)
+      == (not next.disappeared.has(pattern)
+        and ((old @changed).has(pattern)
+          or (next.appeared.has(pattern) and (old @disappeared).has(pattern))
+          or (next.changed.has(pattern) and not (old @appeared).has(pattern))))
+  }
+
+  claim every pattern: Pattern {
+    @nonzero_levels.get(pattern)
+      == if next.nonzero_levels.has(pattern)
+          or next.changed.has(pattern)
+          or next.disappeared.has(pattern) {
+            next.nonzero_levels.get(pattern)
+          } else {
+            (old @nonzero_levels).get(pattern)
+          }
+  }
+
+  for pattern in next.changed {
+    if not @appeared.has(pattern) { @changed.add(pattern) }
+    @nonzero_levels.swap_remove(pattern)
   }
 
   for pattern in next.appeared {
@@ -73,7 +98,7 @@ internal fn Change.include(edit self, next: Change) {
           == ((old @appeared).has(other) or (is_done and not (old @disappeared).has(other)))
     }
 
-    if not @disappeared.swap_remove(pattern) { @appeared.add(pattern) }
+    if @disappeared.swap_remove(pattern) { @changed.add(pattern) } else { @appeared.add(pattern) }
   }
 
   spec midway = self
@@ -86,7 +111,11 @@ internal fn Change.include(edit self, next: Change) {
     }
 
     if not @appeared.swap_remove(pattern) { @disappeared.add(pattern) }
+    @changed.swap_remove(pattern)
+    @nonzero_levels.swap_remove(pattern)
   }
+
+  for pattern, level in next.nonzero_levels { @nonzero_levels[pattern] = level }
 }
 
 pub type Cover { pub readonly filed: Filed, pub readonly covering: Set<Pattern> }

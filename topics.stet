@@ -9,6 +9,7 @@ must terminate
 
 import ./audience { Audience }
 import ./cover { Cover, covering_matches_the_same_topics }
+import ./filed { is_displaced }
 import ./level
 import ./multimap { MultiMap }
 import ./trie { Trie }
@@ -28,7 +29,7 @@ pub type TopicIndex<S: Key + Copy + Owned> {
 }
   claim every _, audience in @audiences { not audience.levels.is_empty() }
   claim every pattern: Pattern {
-    (@cover.filed.get(pattern) is not none) == @audiences.has(pattern)
+    @cover.filed.get(pattern) == @audiences.get(pattern)?.level()
   }
   claim every subscriber: S, pattern: Pattern {
     @patterns.has(subscriber, pattern)
@@ -76,12 +77,14 @@ pub fn TopicIndex.patterns_of(self, subscriber: S) -> List<Pattern> {
   if @patterns.groups.get(subscriber) is some(group) { group.values.keys() } else { [] }
 }
 
-// Returns the patterns that no other single pattern covers.
+// Returns the patterns that no other single pattern covers at as high a level.
 pub fn TopicIndex.covering(self) -> read Set<Pattern> {
   claim every pattern: Pattern {
     result.has(pattern)
-      == (@is_filed(pattern) and every wide: Pattern {
-        if @is_filed(wide) and is_cover(wide, pattern) { wide == pattern }
+      == (@filed_level(pattern) is some(level) and every wide: Pattern {
+        if @filed_level(wide) is some(wide_level) {
+          not is_displaced(pattern, level, wide, wide_level)
+        }
       })
   }
 
@@ -93,15 +96,41 @@ pub fn TopicIndex.covering(self) -> read Set<Pattern> {
     covering_matches_the_same_topics(@cover, topic.parts('/'), 0)
   }
 
-  prove every pattern: Pattern {
-    @is_filed(pattern) == (@cover.filed.get(pattern) is not none)
-  } by {
-    prove if @audiences.get(pattern) is some(audience) {
-      @is_subscribed(audience.levels.key_at(0), pattern)
-    }
-  }
+  prove every pattern: Pattern { @is_filed(pattern) == (@filed_level(pattern) is not none) }
 
   @cover.covering
+}
+
+// Returns each covering pattern with its level. Unlike `covering`, it makes a copy.
+pub fn TopicIndex.covering_levels(self) -> Map<Pattern, Level> {
+  claim every pattern: Pattern {
+    result.get(pattern) == if @covering().has(pattern) { @filed_level(pattern) } else { none }
+  }
+
+  // Nobody is served below their level, and nothing is fetched at a higher one than somebody wants.
+  claim every topic: Text, level: Level {
+    (any wide, fetched in result { is_match(wide, topic.parts('/')) and fetched >= level })
+      == any s: S, p: Pattern {
+        is_match(p, topic.parts('/')) and @level_of(s, p) is some(wanted) and wanted >= level
+      }
+  } by {
+    covering_matches_the_same_topics(@cover, topic.parts('/'), level)
+  }
+
+  var levels = Map<Pattern, Level>()
+  for pattern in @cover.covering { levels[pattern] = @cover.filed.level_of(pattern) }
+  levels
+}
+
+// The highest level among a pattern's subscribers, or none if it has none.
+pub spec fn TopicIndex.filed_level(self, pattern: Pattern) -> Level? {
+  claim every s: S {
+    if @level_of(s, pattern) is some(wanted) { result is some(highest) and wanted <= highest }
+  }
+
+  claim result is none or any s: S { @level_of(s, pattern) == result }
+
+  @cover.filed.get(pattern)
 }
 
 // Whether anyone is subscribed to a pattern.
@@ -122,12 +151,15 @@ pub fn TopicIndex.subscribe(
   }
 
   claim result.is_between((old self).covering(), @covering())
-  claim result.appeared.has(pattern) or Trie.patterns_covered_by never called
+  claim result.has_levels_between(old @cover, @cover)
+  claim result.has(pattern) or Trie.patterns_covered_by never called
 
-  is_new = not @audiences.has(pattern)
-  @audiences.get_or_insert(pattern, Audience.new()).put(subscriber, level)
+  edit audience = @audiences.get_or_insert(pattern, Audience.new())
+  from = audience.level()
+  audience.put(subscriber, level)
+  to = audience.level()
   @patterns.add(subscriber, pattern)
-  if is_new { @cover.put(pattern, from: none, to: 0) } else { Change {} }
+  @cover.put(pattern, from, to)
 }
 
 // Ends a subscription, if there is one. The pattern stays until its last subscriber has left.
@@ -138,15 +170,16 @@ pub fn TopicIndex.unsubscribe(edit self, subscriber: S, pattern: Pattern) -> Cha
   }
 
   claim result.is_between((old self).covering(), @covering())
-  claim result.disappeared.has(pattern) or Trie.patterns_covered_by never called
+  claim result.has_levels_between(old @cover, @cover)
+  claim result.has(pattern) or Trie.patterns_covered_by never called
 
   edit audience = @audiences.get(pattern) else return Change {}
+  from = audience.level()
   audience.remove(subscriber)
+  to = audience.level()
+  if to is none { @audiences.swap_remove(pattern) }
   @patterns.remove(subscriber, pattern)
-  if not audience.levels.is_empty() { return Change {} }
-
-  @audiences.swap_remove(pattern)
-  @cover.put(pattern, from: 0, to: none)
+  @cover.put(pattern, from, to)
 }
 
 // Ends all of a subscriber's subscriptions as one change, so a pattern of its own that would be
@@ -157,6 +190,7 @@ pub fn TopicIndex.unsubscribe_all(edit self, subscriber: S) -> Change {
   }
 
   claim result.is_between((old self).covering(), @covering())
+  claim result.has_levels_between(old @cover, @cover)
 
   // Covered patterns go first. One that was uncovered partway would have to search its branches.
   var patterns = @patterns_of(subscriber)
@@ -165,6 +199,7 @@ pub fn TopicIndex.unsubscribe_all(edit self, subscriber: S) -> Change {
   var change = Change {}
   for at, pattern in patterns {
     invariant change.is_between((old self).covering(), @covering())
+    invariant change.has_levels_between(old @cover, @cover)
     invariant every s: S, p: Pattern {
       @level_of(s, p)
         == if s == subscriber and patterns[..at].has(p) { none } else { (old self).level_of(s, p) }

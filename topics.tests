@@ -161,6 +161,48 @@ test "an upstream source that follows the changes has the covering patterns" (st
   }
 }
 
+// Does what README.md tells a hub to. At no point may a topic be served below the level that's
+// wanted for it both before the change and after it.
+fn follow(edit upstream: model.Levels, change: Change, wanted: model.Levels) {
+  served_before = model.topic_levels(upstream)
+  needed =
+    wanted.filter_map((topic, level) => (copy topic, min(level, try served_before.get(topic))))
+  requests = change.appeared.keys() + change.changed.keys() + change.disappeared.keys()
+  expect Set.of(requests).size == requests.size
+
+  for pattern in requests {
+    expect upstream.has("{pattern}") != change.appeared.has(pattern)
+    if change.disappeared.has(pattern) {
+      upstream.swap_remove("{pattern}")
+    } else {
+      expect upstream.put("{pattern}", change.level_of(pattern)) != change.level_of(pattern)
+    }
+
+    served = model.topic_levels(upstream)
+    for (topic, level) in needed {
+      expect served.get(topic) is some(fetched) and fetched >= level
+    }
+  }
+}
+
+test "a source that follows the changes has each topic at the level that's wanted" (
+  steps: List<(Step, Level)>,
+) {
+  var index = TopicIndex<Name>.new(), filed = Subscriptions(), upstream = model.Levels()
+  for (step, level) in steps {
+    change = take_step(edit index, edit filed, step, level)
+    levels = model.highest(filed.map(((_, text), wanted) => (copy text, Int(wanted))))
+    expect change.is_empty() == (upstream == model.covering_levels(levels))
+
+    follow(edit upstream, change, wanted: model.topic_levels(levels))
+    expect upstream == model.covering_levels(levels)
+    expect upstream == Map.of_pairs(
+      index.covering_levels().map((pattern, fetched) => (pattern.text(), Int(fetched)))
+    )
+    expect model.topic_levels(upstream) == model.topic_levels(levels)
+  }
+}
+
 test "lookups agree with trying every subscription" (steps: List<(Step, Level)>) {
   var index = TopicIndex<Name>.new(), filed = Subscriptions()
   for (step, level) in steps { _ = take_step(edit index, edit filed, step, level) }

@@ -1,6 +1,6 @@
 // Worked examples of delivery levels. These tests see only what a caller would.
 
-import topics { Level, Pattern, TopicIndex }
+import topics { Change, Level, Pattern, TopicIndex }
 
 type Hub { index: TopicIndex<Text> = TopicIndex.new() }
 
@@ -13,8 +13,79 @@ fn hub_of(subscriptions: [(Text, Text, Level)]) -> Hub {
   hub
 }
 
+// Describes a change, in the order that a hub acts on it.
+fn described(change: Change) -> List<Text> {
+  change.appeared.map(pattern => "start {pattern} at {change.level_of(pattern)}").sorted()
+    + change.changed.map(pattern => "change {pattern} to {change.level_of(pattern)}").sorted()
+    + change.disappeared.map(pattern => "stop {pattern}").sorted()
+}
+
+fn Hub.subscribe(edit self, name: Text, text: Str, level: Level? = none) -> List<Text> {
+  pattern = Pattern.parse(text)
+  described(
+    if level is some(given) {
+      @index.subscribe(name, pattern, given)
+    } else {
+      @index.subscribe(name, pattern)
+    }
+  )
+}
+
+fn Hub.unsubscribe(edit self, name: Text, text: Str) -> List<Text> {
+  described(@index.unsubscribe(name, Pattern.parse(text)))
+}
+
+fn Hub.covering(self) -> List<Text> {
+  @index.covering_levels().map((pattern, level) => "{pattern} at {level}").sorted()
+}
+
 fn Hub.recipients(self, topic: Str) -> List<Text> {
   @index.lookup(topic).map(recipient => "{recipient.subscriber} at {recipient.level}").sorted()
+}
+
+test "a narrow pattern stays beside a weaker wide one" {
+  var hub = Hub {}
+  expect hub.subscribe("panel", "hq/+/smoke", 2) == ["start hq/+/smoke at 2"]
+  expect hub.subscribe("archive", "hq/#") == ["start hq/# at 0"]
+  expect hub.subscribe("fan", "hq/3/smoke", 1) == []
+  expect hub.subscribe("fan", "hq/3/heat", 1) == ["start hq/3/heat at 1"]
+  expect hub.covering() == ["hq/# at 0", "hq/+/smoke at 2", "hq/3/heat at 1"]
+  expect hub.recipients("hq/3/smoke") == ["archive at 0", "fan at 1", "panel at 2"]
+}
+
+test "raising a wide pattern displaces others, and lowering it brings them back" {
+  var hub = hub_of([
+    ("panel", "hq/+/smoke", 2),
+    ("archive", "hq/#", 0),
+    ("fan", "hq/3/smoke", 1),
+    ("fan", "hq/3/heat", 1),
+  ])
+  expect hub.subscribe("archive", "hq/#", 1) == ["change hq/# to 1", "stop hq/3/heat"]
+  expect hub.subscribe("archive", "hq/#", 1) == []
+  expect hub.subscribe("archive", "hq/#", 2) == ["change hq/# to 2", "stop hq/+/smoke"]
+  expect hub.subscribe("archive", "hq/#")
+    == ["start hq/+/smoke at 2", "start hq/3/heat at 1", "change hq/# to 0"]
+}
+
+test "a shared pattern has the highest level among its subscribers" {
+  var hub = Hub {}
+  expect hub.subscribe("ann", "a/+", 1) == ["start a/+ at 1"]
+  expect hub.subscribe("bo", "a/+", 2) == ["change a/+ to 2"]
+  expect hub.subscribe("cy", "a/+", 2) == []
+  expect hub.unsubscribe("bo", "a/+") == []
+  expect hub.unsubscribe("cy", "a/+") == ["change a/+ to 1"]
+  expect hub.index.level_of("ann", Pattern.parse("a/+")) == 1
+  expect hub.index.level_of("bo", Pattern.parse("a/+")) is none
+  expect hub.unsubscribe("ann", "a/+") == ["stop a/+"]
+}
+
+test "a covered pattern rises out of its cover, and sinks back" {
+  var hub = Hub {}
+  expect hub.subscribe("ann", "a/#", 1) == ["start a/# at 1"]
+  expect hub.subscribe("bo", "a/+", 0) == []
+  expect hub.subscribe("cy", "a/b", 2) == ["start a/b at 2"]
+  expect hub.subscribe("bo", "a/+", 2) == ["start a/+ at 2", "stop a/b"]
+  expect hub.subscribe("bo", "a/+", 1) == ["start a/b at 2", "stop a/+"]
 }
 
 test "a recipient's level is the highest of its own subscriptions that match" {
@@ -24,4 +95,38 @@ test "a recipient's level is the highest of its own subscriptions that match" {
 
   recipients = hub.index.lookup("a/b").sorted_by(recipient => recipient.subscriber[..])
   expect recipients[0].matches.map(found => found.pattern.text()) == ["a/b", "a/#"]
+}
+
+test "leaving is one net change" {
+  anns: List<(Text, Text, Level)> = [("ann", "#", 1), ("ann", "a/#", 2), ("ann", "a/+", 2)]
+  bos: List<(Text, Text, Level)> = [("bo", "a/#", 0), ("bo", "a/b", 1), ("bo", "c", 0)]
+
+  // In one of these orders, "a/#" disappears partway and comes back.
+  var hub = hub_of(if each(true, false) { anns + bos } else { anns.reversed() + bos })
+  expect hub.covering() == ["# at 1", "a/# at 2"]
+  expect described(hub.index.unsubscribe_all("ann"))
+    == ["start a/b at 1", "start c at 0", "change a/# to 0", "stop #"]
+}
+
+test "of # and +/#, the higher is kept, and # at equal levels" {
+  var hub = Hub {}
+  expect hub.subscribe("ann", "#", 0) == ["start # at 0"]
+  expect hub.subscribe("bo", "+/#", 1) == ["start +/# at 1", "stop #"]
+  expect hub.subscribe("ann", "#", 1) == ["start # at 1", "stop +/#"]
+  expect hub.subscribe("ann", "#", 0) == ["start +/# at 1", "stop #"]
+  expect hub.unsubscribe("bo", "+/#") == ["start # at 0", "stop +/#"]
+}
+
+test "it takes one pattern to cover" {
+  var hub = hub_of([("ann", "a", 2), ("ann", "a/+/#", 2)])
+  expect hub.subscribe("bo", "a/#", 1) == ["start a/# at 1"]
+  expect hub.covering() == ["a at 2", "a/# at 1", "a/+/# at 2"]
+}
+
+test "a change without levels equals one that's built from its two sets" {
+  var hub = hub_of([("ann", "a/b", 0)])
+  (narrow, wide) = (Set.of([Pattern.parse("a/b")]), Set.of([Pattern.parse("a/#")]))
+  expect hub.index.subscribe("bo", Pattern.parse("a/#"))
+    == Change { appeared: wide, disappeared: narrow }
+  expect hub.index.unsubscribe_all("bo") == Change { appeared: narrow, disappeared: wide }
 }
