@@ -107,8 +107,12 @@ pub fn covers_any_size(wide: Str, narrow: Str) -> Bool {
     and not (wide == "+/#" and narrow == "#")
 }
 
-pub fn covering_any_size(filed: Set<Text>) -> Set<Text> {
-  filed.filter(narrow => not filed.any(wide => wide != narrow and covers_any_size(wide, narrow)))
+pub fn covering_any_size(filed: Levels) -> Levels {
+  filed.filter(
+    (narrow, _) => not filed.any(
+      (wide, _) => displaces(filed, wide, narrow, covers_any_size(wide, narrow))
+    )
+  )
 }
 
 test "a few telling topics settle what all the small world's topics do" {

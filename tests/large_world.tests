@@ -2,19 +2,19 @@
 // nodes with many children. These tests see only what a caller would.
 
 import random
-import topics { Change, Pattern, TopicIndex }
+import topics { Change, Level, Pattern, TopicIndex }
 import ../model
 
 // The index, what the model says is filed, and what a source that follows the changes was sent.
 type Hub {
   index: TopicIndex<Int> = TopicIndex.new(),
-  filed: Set<(Int, Text)> = Set(),
-  upstream: Set<Text> = Set(),
+  filed: Map<(Int, Text), Level> = Map(),
+  upstream: model.Levels = Map(),
 }
 
-fn Hub.subscribe(edit self, subscriber: Int, text: Text) {
-  @filed.add((subscriber, text))
-  @forward(@index.subscribe(subscriber, Pattern.parse(text)))
+fn Hub.subscribe(edit self, subscriber: Int, text: Text, level: Level = 0) {
+  @filed[(subscriber, text)] = level
+  @forward(@index.subscribe(subscriber, Pattern.parse(text), level))
 }
 
 fn Hub.unsubscribe(edit self, subscriber: Int, text: Text) {
@@ -23,14 +23,23 @@ fn Hub.unsubscribe(edit self, subscriber: Int, text: Text) {
 }
 
 fn Hub.leave(edit self, subscriber: Int) {
-  @filed.retain(((other, _)) => other != subscriber)
+  @filed.retain(((other, _), _) => other != subscriber)
   @forward(@index.unsubscribe_all(subscriber))
 }
 
 fn Hub.forward(edit self, change: Change) {
   expect not change.appeared.has_any(change.disappeared)
-  for pattern in change.appeared { expect @upstream.add("{pattern}") }
-  for pattern in change.disappeared { expect @upstream.swap_remove("{pattern}") }
+  expect not change.changed.has_any(change.appeared.union(change.disappeared))
+  for pattern in change.appeared {
+    expect @upstream.put("{pattern}", change.level_of(pattern)) is none
+  }
+
+  for pattern in change.changed {
+    level = change.level_of(pattern)
+    expect @upstream.put("{pattern}", level) is some(earlier) and earlier != level
+  }
+
+  for pattern in change.disappeared { expect @upstream.swap_remove("{pattern}") is not none }
 }
 
 fn Hub.texts_of(self, subscriber: Int) -> List<Text> {
@@ -38,8 +47,9 @@ fn Hub.texts_of(self, subscriber: Int) -> List<Text> {
 }
 
 fn Hub.expect_filed(self) {
-  expect @upstream == model.covering_any_size(Set.of(@filed.map(((_, text)) => text)))
-  expect @upstream == Set.of(@index.covering().map(pattern => pattern.text()))
+  levels = model.highest(@filed.map(((_, text), level) => (copy text, Int(level))))
+  expect @upstream == model.covering_any_size(levels)
+  expect Set.of(@upstream.keys()) == Set.of(@index.covering().map(pattern => pattern.text()))
   for subscriber in 0..subscriber_count {
     expect @index.patterns_of(subscriber).map(pattern => pattern.text()).sorted()
       == @texts_of(subscriber).sorted()
@@ -50,23 +60,27 @@ fn Hub.expect_filed(self) {
 type Delivery = (Int, Text, (List<Text>, List<Text>))
 
 fn Hub.expect_lookup(self, topic: Str) {
-  var expected = List<Delivery>(), interested = List<Int>()
+  var expected = List<Delivery>(), interested = List<(Int, Level)>()
   for subscriber in 0..subscriber_count {
     matching = @texts_of(subscriber).filter(text => model.matches(text, topic))
-    if not matching.is_empty() { interested.push(subscriber) }
+    if matching.map(text => @filed[(subscriber, text)]).max() is some(level) {
+      interested.push((subscriber, level))
+    }
+
     for text in model.most_specific_first(matching) {
       expected.push((subscriber, text, model.captures(text, topic) else panic("it matched")))
     }
   }
 
   recipients = @index.lookup(topic).sorted_by(recipient => recipient.subscriber)
-  expect recipients.map(recipient => recipient.subscriber) == interested
+  expect recipients.map(recipient => (recipient.subscriber, recipient.level)) == interested
   expect expected == recipients.flat_map(
     recipient => recipient.matches.map(
       found => (recipient.subscriber, found.pattern.text(), (found.captures, found.remainder))
     )
   )
-  expect @upstream.any(text => model.matches(text, topic)) == not interested.is_empty()
+  expect @upstream.filter((text, _) => model.matches(text, topic)).values().max()
+    == interested.map(((_, level)) => Int(level)).max()
 }
 
 const subscriber_count = 4
@@ -126,22 +140,23 @@ fn topic_of(pattern: Str, literals: [Text], edit rng: random.Rng) -> Text {
 }
 
 // Makes one change, and returns the pattern that it was about.
-fn Hub.change_at_random(edit self, literals: [Text], edit rng: random.Rng) -> Text {
+fn Hub.change_at_random(edit self, literals: [Text], highest: Level, edit rng: random.Rng) -> Text {
   fresh = List.filled_by(1 + rng.below(12), _ => segment(literals, edit rng)).join("/")
   (owner, known) = copy (rng.choice(@filed.keys() + [(0, fresh)]) else panic("there's a fresh one"))
   subscriber = rng.below(subscriber_count)
+  level = Level(rng.below(highest + 1))
   relative = relative_of(known, literals, edit rng)
   match rng.below(30) {
     0 => @leave(subscriber)
     1..=4 => @unsubscribe(owner, known)
     5..=6 => @unsubscribe(subscriber, known)
-    7..=9 => @subscribe(subscriber, known)
+    7..=9 => @subscribe(subscriber, known, level)
     10..=11 => {
       @unsubscribe(owner, relative)
       return relative
     }
     else => {
-      @subscribe(subscriber, relative)
+      @subscribe(subscriber, relative, level)
       return relative
     }
   }
@@ -152,6 +167,7 @@ fn Hub.change_at_random(edit self, literals: [Text], edit rng: random.Rng) -> Te
 test "long patterns of any literals agree with the model after each change" (
   seed: u64,
   texts: List<Text>,
+  highest: Level,
 ) {
   var hub = Hub {}, rng = random.new(seed)
   generated =
@@ -161,7 +177,7 @@ test "long patterns of any literals agree with the model after each change" (
   start = rng.below(lookalikes.size - 2)
   literals = lookalikes[start..start + 3] + generated
   for _ in 0..30 {
-    pattern = hub.change_at_random(literals, edit rng)
+    pattern = hub.change_at_random(literals, highest, edit rng)
     hub.expect_filed()
     hub.expect_lookup(topic_of(pattern, literals, edit rng))
     hub.expect_lookup(topic_of(relative_of(pattern, literals, edit rng), literals, edit rng))

@@ -2,7 +2,7 @@
 
 import sim
 import tasks
-import topics { Pattern, TopicIndex }
+import topics { Level, Pattern, TopicIndex }
 
 test "a pattern that keeps one subscriber doesn't keep the room of those that left" {
   // One audience fits in a quarter of this.
@@ -32,7 +32,7 @@ fn Part.value(self, crowd: Int, member: Int) -> Int {
 }
 
 // A segment that's none is a wildcard.
-type Shape { subscriber: Part, segments: [Part?; 3], has_remainder: Bool }
+type Shape { subscriber: Part, segments: [Part?; 3], has_remainder: Bool, level: Level }
 
 fn Shape.subscription(self, crowd: Int, member: Int) -> (Int, Pattern) {
   var parts = @segments.map(segment => {
@@ -53,10 +53,10 @@ test "whatever a crowd subscribes to, only those who stay take up memory" (shape
   var index = TopicIndex<Int>.new(), never_crowded = TopicIndex<Int>.new(), first_size = 0
   for crowd in 0..5 {
     (stayer, kept) = shape.subscription(crowd, 0)
-    _ = never_crowded.subscribe(stayer, kept)
+    _ = never_crowded.subscribe(stayer, kept, shape.level)
 
     members = List.filled_by(300, member => shape.subscription(crowd, member))
-    for (subscriber, pattern) in members { _ = index.subscribe(subscriber, pattern) }
+    for (subscriber, pattern) in members { _ = index.subscribe(subscriber, pattern, shape.level) }
     for (subscriber, pattern) in members {
       if subscriber != stayer {
         _ = index.unsubscribe_all(subscriber)
