@@ -1,7 +1,7 @@
 // Checks what README.md says of speed: a call takes about as long in a crowded index as in a small
 // one, as long as the crowd doesn't fit its topic or pattern.
 // test/costs.sh runs it.
-import topics { Pattern, TopicIndex }
+import topics { Change, Level, Pattern, TopicIndex }
 
 const small_crowd = 20
 const large_crowd = 20_000
@@ -9,11 +9,13 @@ const large_crowd = 20_000
 // A call that visited the crowd would be hundreds of times as slow, so this leaves room for noise.
 const allowed_slowdown = 5
 
+const rounds = 15
+
 const regular = -1  // Has all of the crowd's patterns.
 const visitor = -2
 
 // The crowd stands on every side of "hq/3/smoke", and doesn't match it.
-fn crowded_index(crowd: Int) -> TopicIndex<Int> {
+fn crowded_index(crowd: Int, level: Level = 0) -> TopicIndex<Int> {
   var index = TopicIndex<Int>.new()
   for text in ["hq/3/smoke", "+/3/+", "depot/#", "lab/1"] {
     _ = index.subscribe(regular, Pattern.parse(text))
@@ -21,10 +23,10 @@ fn crowded_index(crowd: Int) -> TopicIndex<Int> {
 
   for n in 0..crowd {
     for text in ["n{n}/+/#", "hq/n{n}", "hq/3/n{n}", "hq/3/smoke/n{n}", "depot/n{n}", "+/n{n}/x"] {
-      _ = index.subscribe(regular, Pattern.parse(text))
+      _ = index.subscribe(regular, Pattern.parse(text), level)
     }
 
-    _ = index.subscribe(n, Pattern.parse("depot/#"))
+    _ = index.subscribe(n, Pattern.parse("depot/#"), level)
   }
 
   index
@@ -82,6 +84,52 @@ fn time_calls(edit index: TopicIndex<Int>) -> List<(Text, Duration)> {
       }),
     ),
   ]
+}
+
+// Takes a visitor's subscription up to a level and back down, and ends it. Returns how many
+// patterns the changes reported.
+fn rise_and_fall(edit index: TopicIndex<Int>, text: Str, level: Level) -> Int {
+  pattern = Pattern.parse(text)
+  joined = index.subscribe(visitor, pattern)
+  rose = index.subscribe(visitor, pattern, level)
+  fell = index.subscribe(visitor, pattern)
+  left = index.unsubscribe(visitor, pattern)
+  size_of(joined) + size_of(rose) + size_of(fell) + size_of(left)
+}
+
+fn size_of(change: Change) -> Int {
+  change.appeared.size + change.changed.size + change.disappeared.size
+}
+
+// Times calls with levels, among a crowd at level 1. Each leaves the index as it was.
+fn time_levels(edit index: TopicIndex<Int>) -> List<(Text, Duration)> {
+  [
+    ("a lookup among levels", time(1, () => index.lookup("hq/3/smoke").size)),
+    (
+      "a level that rises out of its cover",
+      time(2, () => rise_and_fall(edit index, "depot/new", 2)),
+    ),
+    ("a level on a # that reaches little", time(6, () => rise_and_fall(edit index, "lab/#", 2))),
+    ("a level on a + across the crowd", time(4, () => rise_and_fall(edit index, "+/+/new", 2))),
+    ("a level on a covered wildcard", time(0, () => rise_and_fall(edit index, "depot/+", 1))),
+    ("a level on a shared wildcard", time(0, () => rise_and_fall(edit index, "depot/#", 1))),
+  ]
+}
+
+// The crowd shares both "#" and "+/#" at level 0, and the last to come holds one of them at 2.
+fn twin_index(crowd: Int, kept: Str) -> TopicIndex<Int> {
+  var index = crowded_index(crowd, 1)
+  for n in 0..crowd {
+    for text in ["#", "+/#"] { _ = index.subscribe(n, Pattern.parse(text)) }
+  }
+
+  _ = index.subscribe(regular, Pattern.parse(kept), 2)
+  index
+}
+
+// Times empty changes to the kept twin, and to the other, whose level rises and falls beneath it.
+fn time_twins(edit index: TopicIndex<Int>, kept: Str, other: Str) -> Duration {
+  time(0, () => rise_and_fall(edit index, kept, 2) + rise_and_fall(edit index, other, 1))
 }
 
 // Times the leaving of a subscriber that has "site/#" and some patterns under it, each of which
@@ -144,11 +192,30 @@ fn record(edit timings: Map<Text, Timing>, name: Str, timing: Timing) {
   best.baseline = min(best.baseline, timing.baseline)
 }
 
+fn record_levels(edit timings: Map<Text, Timing>) {
+  var small = crowded_index(small_crowd, 1), large = crowded_index(large_crowd, 1)
+  for _ in 0..rounds {
+    baselines = time_levels(edit small)
+    for at, (name, elapsed) in time_levels(edit large) {
+      record(edit timings, name, Timing { elapsed, baseline: baselines[at].1 })
+    }
+  }
+
+  for (kept, other) in [("#", "+/#"), ("+/#", "#")] {
+    var few = twin_index(small_crowd, kept), many = twin_index(large_crowd, kept)
+    for _ in 0..rounds {
+      baseline = time_twins(edit few, kept, other)
+      elapsed = time_twins(edit many, kept, other)
+      record(edit timings, "levels while {kept} is kept", Timing { elapsed, baseline })
+    }
+  }
+}
+
 fn main() -> u8 {
   var small = crowded_index(small_crowd), large = crowded_index(large_crowd)
   var sparse = branching_index(small_crowd), dense = branching_index(large_crowd)
   var timings = Map<Text, Timing>()
-  for _ in 0..15 {
+  for _ in 0..rounds {
     baselines = time_calls(edit small)
     for at, (name, elapsed) in time_calls(edit large) {
       record(edit timings, name, Timing { elapsed, baseline: baselines[at].1 })
@@ -162,6 +229,8 @@ fn main() -> u8 {
       record(edit timings, text, Timing { elapsed: time_shape(edit dense, text), baseline })
     }
   }
+
+  record_levels(edit timings)
 
   var failures = 0
   for name, timing in timings {
