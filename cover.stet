@@ -35,6 +35,20 @@ fn Change.note_level(edit self, pattern: Pattern, level: Level) {
   if level > 0 { @nonzero_levels[pattern] = level }
 }
 
+fn Change.note_levels(edit self, patterns: [Pattern], filed: Filed) {
+  claim identical(self, Change { ..old self, nonzero_levels: @nonzero_levels })
+  claim every pattern: Pattern {
+    @nonzero_levels.get(pattern)
+      == if patterns.has(pattern) and filed.level_of(pattern) > 0 {
+        filed.level_of(pattern)
+      } else {
+        (old @nonzero_levels).get(pattern)
+      }
+  }
+
+  for pattern in patterns { @note_level(pattern, filed.level_of(pattern)) }
+}
+
 pub spec fn Change.has(self, pattern: Pattern) -> Bool {
   @appeared.has(pattern) or @changed.has(pattern) or @disappeared.has(pattern)
 }
@@ -66,28 +80,15 @@ internal fn Change.include(edit self, next: Change) {
     }
   }
 
-  claim every pattern: Pattern {
-    @changed.has(pattern)
-      == (not next.disappeared.has(pattern)
-        and ((old @changed).has(pattern)
-          or (next.appeared.has(pattern) and (old @disappeared).has(pattern))
-          or (next.changed.has(pattern) and not (old @appeared).has(pattern))))
-  }
-
-  claim every pattern: Pattern {
-    @nonzero_levels.get(pattern)
-      == if next.nonzero_levels.has(pattern)
-          or next.changed.has(pattern)
-          or next.disappeared.has(pattern) {
-            next.nonzero_levels.get(pattern)
-          } else {
-            (old @nonzero_levels).get(pattern)
-          }
-  }
-
-  for pattern in next.changed {
-    if not @appeared.has(pattern) { @changed.add(pattern) }
-    @nonzero_levels.swap_remove(pattern)
+  claim every before: Cover, between: Cover, after: Cover {
+    if (old self).is_between(before.covering, between.covering)
+        and (old self).has_levels_between(before, between)
+        and next.is_between(between.covering, after.covering)
+        and next.has_levels_between(between, after)
+        and between.has_fallen_from(before)
+        and after.has_fallen_from(between) {
+      @has_levels_between(before, after)
+    }
   }
 
   for pattern in next.appeared {
@@ -96,6 +97,8 @@ internal fn Change.include(edit self, next: Change) {
       @disappeared.has(other) == ((old @disappeared).has(other) and not is_done)
         and @appeared.has(other)
           == ((old @appeared).has(other) or (is_done and not (old @disappeared).has(other)))
+        and @changed.has(other)
+          == ((old @changed).has(other) or (is_done and (old @disappeared).has(other)))
     }
 
     if @disappeared.swap_remove(pattern) { @changed.add(pattern) } else { @appeared.add(pattern) }
@@ -111,11 +114,41 @@ internal fn Change.include(edit self, next: Change) {
     }
 
     if not @appeared.swap_remove(pattern) { @disappeared.add(pattern) }
-    @changed.swap_remove(pattern)
-    @nonzero_levels.swap_remove(pattern)
   }
 
-  for pattern, level in next.nonzero_levels { @nonzero_levels[pattern] = level }
+  include_levels(edit @changed, edit @nonzero_levels, @appeared, next)
+}
+
+fn include_levels(
+  edit changed: Set<Pattern>,
+  edit levels: Map<Pattern, Level>,
+  appeared: Set<Pattern>,
+  next: Change,
+) {
+  claim every pattern: Pattern {
+    changed.has(pattern)
+      == (not next.disappeared.has(pattern)
+        and ((old changed).has(pattern)
+          or (next.changed.has(pattern) and not appeared.has(pattern))))
+  }
+
+  claim every pattern: Pattern {
+    is_replaced = next.changed.has(pattern) or next.disappeared.has(pattern)
+    kept = if is_replaced { none } else { (old levels).get(pattern) }
+    levels.get(pattern) == (next.nonzero_levels.get(pattern) else kept)
+  }
+
+  for pattern in next.changed {
+    if not appeared.has(pattern) { changed.add(pattern) }
+    levels.swap_remove(pattern)
+  }
+
+  for pattern in next.disappeared {
+    changed.swap_remove(pattern)
+    levels.swap_remove(pattern)
+  }
+
+  for pattern, level in next.nonzero_levels { levels[pattern] = level }
 }
 
 pub type Cover { pub readonly filed: Filed, pub readonly covering: Set<Pattern> }
@@ -132,6 +165,14 @@ pub spec fn Cover.level_of(self, pattern: Pattern) -> Level? {
   if @covering.has(pattern) { @filed.get(pattern) } else { none }
 }
 
+// Whether no level has risen, and a pattern has only stopped covering if its own level fell.
+internal spec fn Cover.has_fallen_from(self, before: Cover) -> Bool {
+  every pattern: Pattern {
+    (from, to) = (before.filed.get(pattern) else -1, @filed.get(pattern) else -1)
+    to < from or (to == from and (@covering.has(pattern) or not before.covering.has(pattern)))
+  }
+}
+
 pub fn Cover.new() -> Cover {
   claim every pattern: Pattern { result.filed.get(pattern) is none }
 
@@ -146,6 +187,7 @@ pub fn Cover.put(edit self, pattern: Pattern, from: Level?, to: Level?) -> Chang
   }
 
   claim result.is_between(old @covering, @covering) and result.has_levels_between(old self, self)
+  claim (to else -1) > (from else -1) or @has_fallen_from(old self)
 
   // That search can visit the whole trie, so it's only for a pattern that the change reports.
   claim result.has(pattern) or Trie.patterns_covered_by never called
@@ -197,6 +239,7 @@ fn Cover.lower(edit self, pattern: Pattern, from: Level, to: Level?) -> Change {
   }
 
   claim result.is_between(old @covering, @covering) and result.has_levels_between(old self, self)
+  claim @has_fallen_from(old self)
   claim result.has(pattern) or Trie.patterns_covered_by never called
 
   @filed.put(pattern, from, to)
@@ -211,17 +254,24 @@ fn Cover.lower(edit self, pattern: Pattern, from: Level, to: Level?) -> Change {
       change.disappeared.add(pattern)
     }
 
-    for narrow in @filed.within(pattern) {
-      level = @filed.level_of(narrow)
-      if outranks(pattern, from, narrow, level) and not @filed.displaces(narrow, level) {
-        change.appeared.add(narrow)
-        change.note_level(narrow, level)
-      }
-    }
+    released = @filed.within(pattern).filter(narrow => is_released(@filed, narrow, pattern, from))
+    change.appeared = Set.of(released)
+    change.note_levels(released, @filed)
   }
 
   apply(edit @covering, change)
   change
+}
+
+// Whether a pattern that's within a wide one was displaced by it at its earlier level, and nothing
+// displaces it now.
+fn is_released(filed: Filed, narrow: Pattern, wide: Pattern, from: Level) -> Bool {
+  claim if filed.get(narrow) is some(level) and is_as_wide(wide, narrow) {
+    result == (is_displaced(narrow, level, wide, from) and is_uncovered(filed, narrow))
+  }
+
+  level = filed.level_of(narrow)
+  outranks(wide, from, narrow, level) and not filed.displaces(narrow, level)
 }
 
 fn apply(edit covering: Set<Pattern>, change: Change) {

@@ -1,5 +1,6 @@
 // Laws about the package. This file is only here for its proofs, and users can't import it.
-import ./pattern { Pattern, is_cover, is_match, written_parts }
+import ./cover { Change, Cover }
+import ./pattern { Pattern, is_as_wide, is_cover, is_match, written_parts }
 
 // A pattern prints as the very text that it was parsed from, and callers can't make one any other
 // way.
@@ -16,9 +17,37 @@ pub proof fn source_reads_the_same_pattern(text: Str) {
   prints_as_written(text)
 }
 
+// A hub that acts on a change, and on nothing else, holds just the covering patterns at their
+// levels. It's told of a pattern only if something happened to it, and then only once.
+pub proof fn hub_can_follow(change: Change, before: Cover, after: Cover, pattern: Pattern) {
+  require change.is_between(before.covering, after.covering),
+    change.has_levels_between(before, after)
+
+  spec is_requested = change.appeared.has(pattern) or change.changed.has(pattern)
+  claim after.level_of(pattern)
+    == if is_requested {
+      change.level_of(pattern)
+    } else if change.disappeared.has(pattern) {
+      none
+    } else {
+      before.level_of(pattern)
+    }
+
+  claim Int(change.appeared.has(pattern))
+      + Int(change.changed.has(pattern))
+      + Int(change.disappeared.has(pattern))
+    == Int(after.level_of(pattern) != before.level_of(pattern))
+}
+
 // A pattern matches every topic of one that it covers.
 pub proof fn cover_keeps_topics(wide: Pattern, narrow: Pattern, topic: [[u8]]) {
   require is_cover(wide, narrow), is_match(narrow, topic)
+  claim is_match(wide, topic)
+}
+
+// So does one that's as wide, which is all that displacing a pattern of a lower level takes.
+pub proof fn as_wide_keeps_topics(wide: Pattern, narrow: Pattern, topic: [[u8]]) {
+  require is_as_wide(wide, narrow), is_match(narrow, topic), topic.size > 0
   claim is_match(wide, topic)
 }
 

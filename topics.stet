@@ -130,6 +130,10 @@ pub spec fn TopicIndex.filed_level(self, pattern: Pattern) -> Level? {
 
   claim result is none or any s: S { @level_of(s, pattern) == result }
 
+  prove if @audiences.get(pattern) is some(audience) {
+    any s, level in audience.levels { @level_of(s, pattern) == level and level == audience.level() }
+  }
+
   @cover.filed.get(pattern)
 }
 
@@ -171,6 +175,7 @@ pub fn TopicIndex.unsubscribe(edit self, subscriber: S, pattern: Pattern) -> Cha
 
   claim result.is_between((old self).covering(), @covering())
   claim result.has_levels_between(old @cover, @cover)
+  claim @cover.has_fallen_from(old @cover)
   claim result.has(pattern) or Trie.patterns_covered_by never called
 
   edit audience = @audiences.get(pattern) else return Change {}
@@ -199,7 +204,7 @@ pub fn TopicIndex.unsubscribe_all(edit self, subscriber: S) -> Change {
   var change = Change {}
   for at, pattern in patterns {
     invariant change.is_between((old self).covering(), @covering())
-    invariant change.has_levels_between(old @cover, @cover)
+    invariant change.has_levels_between(old @cover, @cover) and @cover.has_fallen_from(old @cover)
     invariant every s: S, p: Pattern {
       @level_of(s, p)
         == if s == subscriber and patterns[..at].has(p) { none } else { (old self).level_of(s, p) }
