@@ -2,35 +2,46 @@
 
 A wildcard topic index for a message hub, as a Stet package. It files subscribers under patterns in a
 trie, finds everyone who's interested in a topic, and keeps the *covering patterns*: those that no
-other single pattern covers, which are all that a hub has to forward to its upstream source.
+other single pattern covers at as high a delivery level. They're all that a hub has to forward to its
+upstream source.
 
 Add it to your program with `stet add PATH_TO_THIS_FOLDER hub/topics`, and then:
 
 ```stet
-import hub/topics { Pattern, TopicIndex }
+import hub/topics { Level, Pattern, TopicIndex }
 
 fn main() {
   var index = TopicIndex<Text>.new()
-  for (name, text) in [("heating", "hq/+/temperature"), ("archive", "hq/#")] {
-    change = index.subscribe(name, Pattern.parse(text))
+  subscribe(edit index, "panel", "hq/+/smoke", 2)
+  subscribe(edit index, "fan", "hq/3/+", 1)
+  subscribe(edit index, "archive", "hq/#", 0)
+  subscribe(edit index, "archive", "hq/#", 1)
 
-    // Start the new patterns before you stop the old ones, so that no message is missed in between.
-    for pattern in change.appeared { Console.print("start {pattern}") }
-    for pattern in change.disappeared { Console.print("stop {pattern}") }
-  }
-
-  for recipient in index.lookup("hq/3/temperature") {
+  for recipient in index.lookup("hq/3/smoke") {
     best = recipient.matches[0]
-    Console.print("{recipient.subscriber}: {best.captures} {best.remainder}")
+    Console.print("{recipient.subscriber} at {recipient.level}: {best.captures} {best.remainder}")
   }
+}
+
+fn subscribe(edit index: TopicIndex<Text>, name: Text, text: Str, level: Level) {
+  change = index.subscribe(name, Pattern.parse(text), level)
+
+  // Start, then change, and stop last. In any other order, a subscriber could miss a message in
+  // between, or get it below its level.
+  for pattern in change.appeared { Console.print("start {pattern} at {change.level_of(pattern)}") }
+  for pattern in change.changed { Console.print("change {pattern} to {change.level_of(pattern)}") }
+  for pattern in change.disappeared { Console.print("stop {pattern}") }
 }
 ```
 ```text
-start hq/+/temperature
-start hq/#
-stop hq/+/temperature
-heating: ["3"] []
-archive: [] ["3", "temperature"]
+start hq/+/smoke at 2
+start hq/3/+ at 1
+start hq/# at 0
+change hq/# to 1
+stop hq/3/+
+fan at 1: ["smoke"] []
+panel at 2: ["3"] []
+archive at 1: [] ["3", "smoke"]
 ```
 
 demo/main.stet is a slightly larger hub.
@@ -51,6 +62,14 @@ the very same topics, and there `#` counts as the cover.
 A leading `$` isn't special, as it is in MQTT. If your source is an MQTT broker, keep the patterns
 that start with one in an index of their own, or `#` will displace them and you'll miss their messages.
 
+## Levels
+A subscription's `Level` is 0 (at most once), 1 (at least once) or 2 (exactly once), and is 0 if you
+give none. For a number from a client, `Level.of(number)` returns none if it isn't one of those.
+
+A filed pattern's level is the highest among its subscribers. It's a covering pattern unless one other
+covers it at a level at least as high. So a narrow pattern stays beside a wider one whose level is
+lower, and never raises it. Of `#` and `+/#`, only the higher is kept, and `#` at equal levels.
+
 ## Calls
 A subscriber is any value that can be a Map's key and owns its data, such as an Int or a Text.
 
@@ -58,48 +77,61 @@ A subscriber is any value that can be a Map's key and owns its data, such as an 
 |-|-|
 | `Pattern.parse(text)` | Reads a pattern. It fails with a `PatternError` for one like `a/#/b` or `floor+`. |
 | `pattern.matches(topic)`, `pattern.covers(other)` | Test one pattern, with no index. |
-| `index.subscribe(subscriber, pattern)` | Files a subscription, and returns a `Change`. |
+| `index.subscribe(subscriber, pattern, level = 0)` | Files a subscription or replaces its level, and returns a `Change`. |
 | `index.unsubscribe(subscriber, pattern)` | Ends one, and returns a `Change`. |
 | `index.unsubscribe_all(subscriber)` | Ends all of a subscriber's, and returns the net `Change`. |
 | `index.lookup(topic)` | Returns a `Recipient` for each interested subscriber. |
 | `index.covering()` | Returns the set of covering patterns. |
+| `index.covering_levels()` | Returns a new Map from each covering pattern to its level. |
+| `index.level_of(subscriber, pattern)` | Returns a subscription's level, or none if there's no such subscription. |
 | `index.is_subscribed(subscriber, pattern)`, `index.patterns_of(subscriber)` | Say what's filed. |
 
-A `Change` has the sets of covering patterns that `appeared` and `disappeared`. A `Recipient` has the
-`subscriber`, and its `matches`: one for each of its patterns that matched, the most specific first.
-Each has the `pattern`, the `captures` of its `+`s, and the `remainder` that its `#` matched.
+A `Change` has three sets of covering patterns, and no pattern is in two: those that `appeared`, those
+that stayed but whose level `changed`, and those that `disappeared`. Act on them in that order.
+`change.level_of(pattern)` is the new level of one that appeared or changed, and panics for any other.
+`change.is_empty()` is true if all three sets are empty.
+
+A `Recipient` has the `subscriber`, the `level` to deliver at, which is the highest of its own
+subscriptions that matched, and its `matches`: one for each of those, the most specific first. Each
+has the `pattern`, the `captures` of its `+`s, and the `remainder` that its `#` matched.
 
 ## Speed
-A lookup follows only the branches that fit its topic. A change costs about the same, unless its own
-pattern starts or stops being a covering one. Then it also searches for the patterns that it covers,
-either down the branches that its wildcards reach, or among those that share its rarest literal if
-they're fewer. So `+/+/sensor17` is quick in any index where few patterns have that sensor, while the
-cost of `#` or `+/+/smoke` grows with the index. Removing such a pattern also costs a lookup for each
-one that it covered. `unsubscribe_all` costs a change for each of the subscriber's patterns.
+A lookup follows only the branches that fit its topic. A change costs about the same, however many
+share its pattern, unless that pattern appears, disappears or changes level as a covering one. Then it
+also searches for the patterns that it covers, at any level, either down the branches that its
+wildcards reach, or among those that share its rarest literal if they're fewer. So `+/+/sensor17` is
+quick in any index where few patterns have that sensor, while the cost of `#` or `+/+/smoke` grows with
+the index. Removing or lowering such a pattern also costs a lookup for each one that it displaced.
+`unsubscribe_all` costs a change for each of the subscriber's patterns.
 
-bench/main.stet times an index of a million subscriptions, which peaks at 890 MB. On one core, a
+bench/main.stet times an index of a million subscriptions, which peaks at 900 MB. On one core, a
 lookup took about 1 µs plus 0.04 µs for each recipient, and filing or removing a literal pattern 2.5 µs.
-`+/+/sensor` took 10 ms to cover 10,000 patterns, and `#` took 1 s to cover all million.
+`+/+/sensor` took 10 ms to cover 10,000 patterns, and `#` took 1 s to cover all million. With all of
+those at level 1 or 2, the peak was 1,050 MB, and changing the level of `#` took 1 to 2 s. An empty
+change on a `#` that 100,000 shared took 0.2 µs.
 
 Use `stet build` for a large index. Under `stet run` or `--dev`, filing a pattern takes longer the
 more are filed, as std's IdMap does there: 40,000 took 4.5 s, against 0.07 s.
 
 ## What's proved
 - A lookup returns everyone who has a matching pattern, nobody else, and nobody twice. Each comes
-  with just its patterns that match, and the segments that their wildcards stood for.
+  with just its patterns that match, and the segments that their wildcards stood for, and at the
+  highest level of its own matching subscriptions.
 - A recipient's matches come in the order that NOTES.md gives. None repeats, and none comes after
   one whose pattern covers its own.
-- A change adds or ends just the subscriptions that it names.
+- A change files, replaces or ends just the subscriptions that it names, and leaves the others' levels.
 - `patterns_of` lists just the subscriber's patterns, each once.
-- The covering patterns are exactly the filed ones that no other covers, and together they match the
-  same topics as all the filed patterns.
-- Each `Change` is exactly the difference between the covering patterns before and after the call.
+- The covering patterns and their levels are exactly those that Levels describes. For every topic, the
+  highest level among those that match it is the highest among the subscriptions that do, and none
+  matches a topic that nobody wants.
+- Each `Change` is exactly the difference between the covering patterns and their levels before and
+  after the call, so a hub that acts on it holds just those. No pattern is in two of its sets.
 - `covers` is true just when one pattern matches all of the other's topics, apart from the tie above.
 - `parse` accepts just the texts whose wildcards are whole segments, with any `#` last, and returns
   the pattern that the text spells. Otherwise its error names the first faulty segment, and the fault.
 - A pattern prints as the very text that it was parsed from, so parsing that gives the same pattern.
 - A lookup makes one search of the trie, which goes down only from the nodes that fit its topic.
-  `subscribe` and `unsubscribe` search what a pattern covers only if it starts or stops covering.
+  `subscribe` and `unsubscribe` search what a pattern covers only if their change reports it.
 - No index, sum or lookup in the package's own code can panic, and all of its loops end.
 
 The proofs of the index are checked with Int subscribers. They don't rule out running out of memory,
@@ -108,9 +140,11 @@ and they say which searches are made, but not how long a call takes.
 ## What's only tested
 - **Time.** test/costs.sh times lookups and changes, and fails if one is five times as slow when there
   are a thousand times as many patterns that don't fit it. That includes every mix of up to four
-  wildcards and literals in which one literal is rare. It also checks that `unsubscribe_all` doesn't
-  search the branches of the subscriber's covered patterns. The times under Speed were measured by
-  hand.
+  wildcards and literals in which one literal is rare, and empty changes of level on patterns that
+  the crowd shares. It also checks that `unsubscribe_all` doesn't search the branches of the
+  subscriber's covered patterns. The times under Speed were measured by hand.
+- **That nobody is served below their level partway through a change,** if the hub acts in the order
+  given above.
 - **Memory.** The index's main tables stay as large as they were at its fullest, and later
   subscriptions use that room. Apart from those, a removal frees what it no longer needs, so memory
   doesn't grow as subscribers come and go (tests/memory.tests).
