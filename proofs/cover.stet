@@ -19,6 +19,7 @@ proof fn displacing_is_an_order() {
     if is_displaced(a, i, b, j) and is_displaced(b, j, c, k) and a != c { is_displaced(a, i, c, k) }
   }
 
+  // It inherits this from covering, with the levels settling the tie between "#" and "+/#".
   cover_is_an_order()
 }
 
