@@ -1,10 +1,11 @@
 # Notes
 
 ## Open questions
-- **May `Change` and `Recipient` gain fields?** A program that gives no level has to build as it is,
-  but the levels have to be reported somewhere. Both gain fields that have defaults, so code that
-  reads, builds or compares them is unaffected. A record pattern that lists every field, such as
-  `Change { appeared, disappeared } = change`, needs a `..`, and printing one shows the new fields.
+- **When both ids of a move have a pattern, is the higher level the one to keep?** The ticket moves
+  each subscription "at the level that it had", but an id has one level for a pattern. The package
+  keeps the higher, even if it's the new id's. Lowering that could change the covering patterns, and a
+  move returns only a count, so the hub couldn't be told (rule 6). A hub that wants the lower level
+  can `subscribe` after the move, and gets its `Change`.
 
 ## Rules that must always hold
 1. A lookup returns everyone who has a pattern that matches the topic, and nobody else.
@@ -18,7 +19,7 @@
    their level, and fetches nothing that nobody wants, or at a higher level than anybody wants.
 6. Every change reports exactly which covering patterns appeared, which stayed at a new level, and
    which disappeared. No pattern is in two of those, and nothing that stayed the same is in any.
-7. One subscriber's change never touches another's subscriptions.
+7. One subscriber's change never touches another's subscriptions, and a move touches only its two ids'.
 8. No pattern is listed twice, among a recipient's matches or by `patterns_of`.
 9. A pattern prints as the text that it was parsed from, since that's what a hub sends its source.
 10. Memory is bounded by the most that was filed at one time, however many have come and gone.
@@ -28,11 +29,18 @@
 13. A program that never gives a level gets the answers of an index without levels, about as quickly.
 14. Filing, replacing or ending a subscription with an empty change visits neither the pattern's other
     subscribers nor the patterns that it covers.
+15. After a move to another id, the new id gets every message that either would have got, at the higher
+    of their levels for it, and the old id gets none.
+16. A move leaves the covering patterns and their levels as they were, since it reports no change.
+17. A move's cost goes with the number moved, however many patterns they cover and however many
+    subscribers share them.
 
 ## Other rules
 - Subscribing again replaces the level, and giving none means 0 then too. Doing so at the same level,
   or ending a subscription that doesn't exist, changes nothing and returns an empty change.
   Subscriptions aren't counted, so one `unsubscribe` ends a repeated one.
+- A move's count includes the patterns that the new id already had. Each of those becomes one
+  subscription, which one `unsubscribe` ends.
 - Any text is a topic. The empty text is one empty segment, and `a/` is two segments.
 - In a topic, `+` and `#` are ordinary characters. A pattern can't name a segment that has one, so
   only a wildcard matches it.
