@@ -1,47 +1,7 @@
 // Worked examples of delivery levels. These tests see only what a caller would.
 
-import topics { Change, Level, Pattern, TopicIndex }
-
-type Hub { index: TopicIndex<Text> = TopicIndex.new() }
-
-fn hub_of(subscriptions: [(Text, Text, Level)]) -> Hub {
-  var hub = Hub {}
-  for (name, text, level) in subscriptions {
-    _ = hub.index.subscribe(name, Pattern.parse(text), level)
-  }
-
-  hub
-}
-
-// Describes a change, in the order that a hub acts on it.
-fn described(change: Change) -> List<Text> {
-  change.appeared.map(pattern => "start {pattern} at {change.level_of(pattern)}").sorted()
-    + change.changed.map(pattern => "change {pattern} to {change.level_of(pattern)}").sorted()
-    + change.disappeared.map(pattern => "stop {pattern}").sorted()
-}
-
-fn Hub.subscribe(edit self, name: Text, text: Str, level: Level? = none) -> List<Text> {
-  pattern = Pattern.parse(text)
-  described(
-    if level is some(given) {
-      @index.subscribe(name, pattern, given)
-    } else {
-      @index.subscribe(name, pattern)
-    }
-  )
-}
-
-fn Hub.unsubscribe(edit self, name: Text, text: Str) -> List<Text> {
-  described(@index.unsubscribe(name, Pattern.parse(text)))
-}
-
-fn Hub.covering(self) -> List<Text> {
-  @index.covering_levels().map((pattern, level) => "{pattern} at {level}").sorted()
-}
-
-fn Hub.recipients(self, topic: Str) -> List<Text> {
-  @index.lookup(topic).map(recipient => "{recipient.subscriber} at {recipient.level}").sorted()
-}
+import topics { Change, Level, Pattern }
+import ./helpers { Hub, described, hub_of }
 
 test "a narrow pattern stays beside a weaker wide one" {
   var hub = Hub {}
