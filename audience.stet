@@ -50,3 +50,14 @@ pub fn Audience.remove(edit self, subscriber: S) {
   @counts[level] -= 1
   if not @levels.is_empty() and @peak.should_shrink(@levels.size) { @levels.shrink_to_fit() }
 }
+
+// Gives one subscriber's place to another. If that one is here already, it gets the higher of their
+// levels, so the audience's own level never changes.
+pub fn Audience.move(edit self, from: S, to: S) {
+  level = @levels.swap_remove(from) else return
+  @counts[level] -= 1
+  @put(to, max(level, @levels.get(to) else level))
+
+  // This waits until the end, so that taking another's place never resizes a crowd's table.
+  if @peak.should_shrink(@levels.size) { @levels.shrink_to_fit() }
+}

@@ -216,6 +216,22 @@ pub fn TopicIndex.unsubscribe_all(edit self, subscriber: S) -> Change {
   change
 }
 
+// Moves all of a subscriber's subscriptions to another id, and returns how many left the old one.
+// A pattern that both have is kept at the higher of their levels. So the covering patterns and
+// their levels stay as they were, and there's nothing to tell the source.
+pub fn TopicIndex.move_subscriptions(edit self, from: S, to: S) -> Int {
+  if from == to { return 0 }
+
+  patterns = @patterns_of(from)
+  for pattern in patterns {
+    @audiences[pattern].move(from, to)
+    @patterns.remove(from, pattern)
+    @patterns.add(to, pattern)
+  }
+
+  patterns.size
+}
+
 // Returns each subscriber that has a pattern that matches the topic, once.
 pub fn TopicIndex.lookup(self, topic: Str) -> List<Recipient<S>> {
   // Everyone who's interested is returned, with all of their patterns that match and no others.
