@@ -86,6 +86,26 @@ pub fn highest(pairs: [(Text, Int)]) -> Map<Text, Int> {
   levels
 }
 
+// Gives one id's subscriptions to another, and returns how many left it. Of two that then have the
+// same id and pattern, the higher stays.
+pub fn move<Id: Key + Copy + Owned, L: Ordered + Plain>(
+  edit filed: Map<(Id, Text), L>,
+  from: Id,
+  to: Id,
+) -> Int {
+  lowest_first = filed.entry_list().sorted_by(entry => entry.value)
+  filed.clear()
+  var moved = 0
+  for entry in lowest_first {
+    (id, text) = entry.key
+    owner = if id == from { to } else { id }
+    filed[(owner, text)] = entry.value
+    if owner != id { moved += 1 }
+  }
+
+  moved
+}
+
 // Returns the small world's topics that any of the patterns match.
 pub fn topics_matching(filed: Set<Text>) -> Set<Text> {
   var matched = Set<Text>()

@@ -103,6 +103,12 @@ test "nothing is kept for subscribers that have left" {
   expect index.audiences.is_empty() and index.patterns.groups.is_empty()
 }
 
+test "a move keeps nothing for the old id, or for a new one that gets nothing" {
+  var index = index_of([("ann", "a/#"), ("ann", "b")])
+  expect index.move_subscriptions("ann", "bo") == 2 and index.move_subscriptions("ann", "cy") == 0
+  expect index.patterns.groups.keys() == ["bo"]
+}
+
 test "a pattern and a topic can have any number of segments" {
   deep = "a/".repeat(100_000)
   var index = index_of([("ann", "{deep}+"), ("bo", "#")])
@@ -115,7 +121,13 @@ type Name = ann | bo | cy
 type Subscriptions = Map<(Name, Text), Level>
 
 // A number picks one of the model's patterns, or for `share` and `end`, a subscription so far.
-type Step = subscribe(Name, u8) | share(Name, u8) | unsubscribe(Name, u8) | end(u8) | leave(Name)
+type Step =
+  | subscribe(Name, u8)
+  | share(Name, u8)
+  | unsubscribe(Name, u8)
+  | end(u8)
+  | leave(Name)
+  | move(Name, Name)
 
 // Takes a step in both the index and the model. The level is for a step that subscribes.
 fn take_step(
@@ -132,6 +144,10 @@ fn take_step(
     :leave(name) => {
       filed.retain(((other, _), _) => other != name)
       return index.unsubscribe_all(name)
+    }
+    :move(from, to) => {
+      expect index.move_subscriptions(from, to) == model.move(edit filed, from, to)
+      return Change {}  // The source is told nothing.
     }
     :subscribe(name, pick) | :share(name, pick) | :unsubscribe(name, pick) =>
       (name, Text(model.pattern(pick)))

@@ -27,6 +27,10 @@ fn Hub.leave(edit self, subscriber: Int) {
   @forward(@index.unsubscribe_all(subscriber))
 }
 
+fn Hub.move(edit self, from: Int, to: Int) {
+  expect @index.move_subscriptions(from, to) == model.move(edit @filed, from, to)
+}
+
 fn Hub.forward(edit self, change: Change) {
   expect not change.appeared.has_any(change.disappeared)
   expect not change.changed.has_any(change.appeared.union(change.disappeared))
@@ -146,7 +150,7 @@ fn Hub.change_at_random(edit self, literals: [Text], highest: Level, edit rng: r
   subscriber = rng.below(subscriber_count)
   level = Level(rng.below(highest + 1))
   relative = relative_of(known, literals, edit rng)
-  match rng.below(30) {
+  match rng.below(33) {
     0 => @leave(subscriber)
     1..=4 => @unsubscribe(owner, known)
     5..=6 => @unsubscribe(subscriber, known)
@@ -155,6 +159,7 @@ fn Hub.change_at_random(edit self, literals: [Text], highest: Level, edit rng: r
       @unsubscribe(owner, relative)
       return relative
     }
+    12..=14 => @move(owner, subscriber)
     else => {
       @subscribe(subscriber, relative, level)
       return relative

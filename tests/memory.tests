@@ -20,6 +20,21 @@ test "a pattern that keeps one subscriber doesn't keep the room of those that le
   expect patterns_left == 200
 }
 
+test "a crowd that moves to one id doesn't keep the room that it took" {
+  patterns_left = tasks.isolated(limits: tasks.Limits { memory: 4 << 20 }, () => {
+    var index = TopicIndex<Int>.new()
+    for game in 0..200 {
+      pattern = Pattern.parse("game/{game}/#")
+      for viewer in 0..=2000 { _ = index.subscribe(viewer, pattern) }
+      for viewer in 1..=2000 { _ = index.move_subscriptions(viewer, 0) }
+    }
+
+    index.patterns_of(0).size
+  })
+
+  expect patterns_left == 200
+}
+
 // How one part of a subscription varies, as crowds come and go.
 type Part = never_varies | by_crowd | by_member
 
@@ -70,4 +85,14 @@ test "whatever a crowd subscribes to, only those who stay take up memory" (shape
   }
 
   expect bytes_in(index) - first_size <= 2 * bytes_in(never_crowded)
+}
+
+test "a client that keeps reconnecting takes no more memory" {
+  var index = TopicIndex<Int>.new()
+  for n in 0..20 { _ = index.subscribe(0, Pattern.parse("hq/{n}/#")) }
+  _ = index.move_subscriptions(0, 1)
+  first_size = bytes_in(index)
+
+  for id in 1..1000 { expect index.move_subscriptions(id, id + 1) == 20 }
+  expect bytes_in(index) == first_size
 }
