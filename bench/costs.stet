@@ -13,6 +13,7 @@ const rounds = 15
 
 const regular = -1  // Has all of the crowd's patterns.
 const visitor = -2
+const reconnected = -3  // The visitor's other id.
 
 // The crowd stands on every side of "hq/3/smoke", and doesn't match it.
 fn crowded_index(crowd: Int, level: Level = 0) -> TopicIndex<Int> {
@@ -132,6 +133,33 @@ fn time_twins(edit index: TopicIndex<Int>, kept: Str, other: Str) -> Duration {
   time(0, () => rise_and_fall(edit index, kept, 2) + rise_and_fall(edit index, other, 1))
 }
 
+// The visitor's patterns cover the whole crowd, which also shares one of them at a lower level.
+fn archived_index(crowd: Int) -> TopicIndex<Int> {
+  var index = crowded_index(crowd, 1)
+  for text in ["#", "hq/#", "depot/#"] { _ = index.subscribe(visitor, Pattern.parse(text), 2) }
+  index
+}
+
+// Times moves in such an index. Each leaves it as it was.
+fn time_moves(edit index: TopicIndex<Int>) -> List<(Text, Duration)> {
+  [
+    (
+      "moving patterns that cover the crowd",
+      time(6, () => {
+        moved = index.move_subscriptions(visitor, reconnected)
+        moved + index.move_subscriptions(reconnected, visitor)
+      }),
+    ),
+    (
+      "moving to an id that has many patterns",
+      time(1, () => {
+        _ = index.subscribe(reconnected, Pattern.parse("depot/#"))
+        index.move_subscriptions(reconnected, regular)
+      }),
+    ),
+  ]
+}
+
 // Times the leaving of a subscriber that has "site/#" and some patterns under it, each of which
 // reaches all of another subscriber's branches.
 fn time_leaving(covered_patterns: Int) -> Duration {
@@ -211,6 +239,16 @@ fn record_levels(edit timings: Map<Text, Timing>) {
   }
 }
 
+fn record_moves(edit timings: Map<Text, Timing>) {
+  var small = archived_index(small_crowd), large = archived_index(large_crowd)
+  for _ in 0..rounds {
+    baselines = time_moves(edit small)
+    for at, (name, elapsed) in time_moves(edit large) {
+      record(edit timings, name, Timing { elapsed, baseline: baselines[at].1 })
+    }
+  }
+}
+
 fn main() -> u8 {
   var small = crowded_index(small_crowd), large = crowded_index(large_crowd)
   var sparse = branching_index(small_crowd), dense = branching_index(large_crowd)
@@ -231,6 +269,7 @@ fn main() -> u8 {
   }
 
   record_levels(edit timings)
+  record_moves(edit timings)
 
   var failures = 0
   for name, timing in timings {

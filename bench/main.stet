@@ -44,6 +44,12 @@ fn main() {
     n => index.subscribe(-1, Pattern.parse("+/+/s{n}")).disappeared.size,
   )
   time("look up 2 recipients", total, 2 * total, n => index.lookup(topic(n)).size)
+  time(
+    "move all of those and back",
+    1000,
+    1000 * 2 * sensors,
+    _ => index.move_subscriptions(-1, -2) + index.move_subscriptions(-2, -1),
+  )
   time("leave all of those", 1, total, _ => index.unsubscribe_all(-1).appeared.size)
 
   crowded = Pattern.parse("news/#")
