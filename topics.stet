@@ -220,16 +220,62 @@ pub fn TopicIndex.unsubscribe_all(edit self, subscriber: S) -> Change {
 // A pattern that both have is kept at the higher of their levels. So the covering patterns and
 // their levels stay as they were, and there's nothing to tell the source.
 pub fn TopicIndex.move_subscriptions(edit self, from: S, to: S) -> Int {
+  claim result == if from == to { 0 } else { (old self).patterns_of(from).size }
+  claim if result == 0 { identical(self, old self) }
+  claim every s: S, p: Pattern {
+    @level_of(s, p) == (old self).level_after_move(s, p, from, to)
+  }
+
+  // The source is told nothing, so what it was last told has to stay right.
+  claim identical(@covering(), (old self).covering())
+  claim every p: Pattern { @filed_level(p) == (old self).filed_level(p) }
+
+  // The new id gets just the messages that either would have, at the higher of their levels, and
+  // the old id gets none.
+  claim every topic: Text, level: Level {
+    @wants(to, topic, level)
+      == ((old self).wants(from, topic, level) or (old self).wants(to, topic, level))
+  }
+
+  claim from == to or every topic: Text { not @wants(from, topic, 0) }
+
   if from == to { return 0 }
 
   patterns = @patterns_of(from)
-  for pattern in patterns {
+  for at, pattern in patterns {
+    invariant at > 0 or identical(self, old self)
+    invariant every s: S, p: Pattern {
+      @level_of(s, p)
+        == if patterns[..at].has(p) {
+          (old self).level_after_move(s, p, from, to)
+        } else {
+          (old self).level_of(s, p)
+        }
+    }
+
     @audiences[pattern].move(from, to)
     @patterns.remove(from, pattern)
     @patterns.add(to, pattern)
   }
 
   patterns.size
+}
+
+// The level that a subscription has once one id's have moved to another, or none if it's not there.
+pub spec fn TopicIndex.level_after_move(self, s: S, p: Pattern, from: S, to: S) -> Level? {
+  if s != to {
+    return if s == from { none } else { @level_of(s, p) }
+  }
+
+  (moved, own) = (@level_of(from, p), @level_of(to, p))
+  if (moved else -1) > (own else -1) { moved } else { own }
+}
+
+// Whether a subscriber has a pattern that matches a topic, at this level or a higher one.
+pub spec fn TopicIndex.wants(self, subscriber: S, topic: Str, level: Level) -> Bool {
+  any p: Pattern {
+    is_match(p, topic.parts('/')) and @level_of(subscriber, p) is some(wanted) and wanted >= level
+  }
 }
 
 // Returns each subscriber that has a pattern that matches the topic, once.
