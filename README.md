@@ -80,6 +80,7 @@ A subscriber is any value that can be a Map's key and owns its data, such as an 
 | `index.subscribe(subscriber, pattern, level = 0)` | Files a subscription or replaces its level, and returns a `Change`. |
 | `index.unsubscribe(subscriber, pattern)` | Ends one, and returns a `Change`. |
 | `index.unsubscribe_all(subscriber)` | Ends all of a subscriber's, and returns the net `Change`. |
+| `index.move_subscriptions(from, to)` | Moves all of one id's to another, and returns how many left the old id. |
 | `index.lookup(topic)` | Returns a `Recipient` for each interested subscriber. |
 | `index.covering()` | Returns the set of covering patterns. |
 | `index.covering_levels()` | Returns a new Map from each covering pattern to its level. |
@@ -95,6 +96,15 @@ A `Recipient` has the `subscriber`, the `level` to deliver at, which is the high
 subscriptions that matched, and its `matches`: one for each of those, the most specific first. Each
 has the `pattern`, the `captures` of its `+`s, and the `remainder` that its `#` matched.
 
+## Moving to a new id
+When a client reconnects under a new id, call `index.move_subscriptions(old_id, new_id)`. Each
+subscription becomes the new id's at the level that it had, and the old id is left with none. The
+covering patterns and their levels don't change, so there's nothing to tell your source.
+
+The new id keeps any patterns that it already has. One that both ids have is counted as moved, and
+becomes one subscription at the higher of their levels. For the lower one, `subscribe` after the move.
+Moving from an id that has none, or from an id to itself, does nothing and returns 0.
+
 ## Speed
 A lookup follows only the branches that fit its topic. A change costs about the same, however many
 share its pattern, unless that pattern appears, disappears or changes level as a covering one. Then it
@@ -102,13 +112,15 @@ also searches for the patterns that it covers, at any level, either down the bra
 wildcards reach, or among those that share its rarest literal if they're fewer. So `+/+/sensor17` is
 quick in any index where few patterns have that sensor, while the cost of `#` or `+/+/smoke` grows with
 the index. Removing or lowering such a pattern also costs a lookup for each one that it displaced.
-`unsubscribe_all` costs a change for each of the subscriber's patterns.
+`unsubscribe_all` costs a change for each of the subscriber's patterns. A move's cost goes with the
+number moved, however many patterns they cover and however many share them.
 
 bench/main.stet times an index of a million subscriptions, which peaks at 900 MB. On one core, a
 lookup took about 1 µs plus 0.04 µs for each recipient, and filing or removing a literal pattern 2.5 µs.
 `+/+/sensor` took 10 ms to cover 10,000 patterns, and `#` took 1 s to cover all million. With all of
 those at level 1 or 2, the peak was 1,050 MB, and changing the level of `#` took 1 to 2 s. An empty
-change on a `#` that 100,000 shared took 0.2 µs.
+change on a `#` that 100,000 shared took 0.2 µs. Moving 100 subscriptions that covered all million
+took 16 µs, and moving a million took 0.7 s.
 
 Use `stet build` for a large index. Under `stet run` or `--dev`, filing a pattern takes longer the
 more are filed, as std's IdMap does there: 40,000 took 4.5 s, against 0.07 s.
@@ -120,6 +132,10 @@ more are filed, as std's IdMap does there: 40,000 took 4.5 s, against 0.07 s.
 - A recipient's matches come in the order that NOTES.md gives. None repeats, and none comes after
   one whose pattern covers its own.
 - A change files, replaces or ends just the subscriptions that it names, and leaves the others' levels.
+- A move gives the new id the patterns of both, each at the higher of their levels, so it gets just
+  the messages that either would have. It leaves the old id with none, and returns how many that had.
+  Other ids' subscriptions, the covering patterns and their levels stay as they were. A move from an
+  id that has none, or to the same id, changes nothing and returns 0.
 - `patterns_of` lists just the subscriber's patterns, each once.
 - The covering patterns and their levels are exactly those that Levels describes. For every topic, the
   highest level among those that match it is the highest among the subscriptions that do, and none
@@ -142,12 +158,13 @@ and they say which searches are made, but not how long a call takes.
   are a thousand times as many patterns that don't fit it. That includes every mix of up to four
   wildcards and literals in which one literal is rare, and empty changes of level on patterns that
   the crowd shares. It also checks that `unsubscribe_all` doesn't search the branches of the
-  subscriber's covered patterns. The times under Speed were measured by hand.
+  subscriber's covered patterns, and holds a move to the same limit when its patterns cover the crowd
+  or are shared by it. The times under Speed were measured by hand.
 - **That nobody is served below their level partway through a change,** if the hub acts in the order
   given above.
 - **Memory.** The index's main tables stay as large as they were at its fullest, and later
-  subscriptions use that room. Apart from those, a removal frees what it no longer needs, so memory
-  doesn't grow as subscribers come and go (tests/memory.tests).
+  subscriptions use that room. Apart from those, a removal or a move frees what it no longer needs,
+  so memory doesn't grow as subscribers come and go (tests/memory.tests).
 - **The words of a `PatternError`,** and `Change.is_empty`.
 - **That a caller can only make a pattern with `parse`,** which the proof of printing relies on.
   test/forged_pattern.sh checks that the compiler refuses the other ways.
