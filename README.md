@@ -129,29 +129,35 @@ more are filed, as std's IdMap does there: 40,000 took 4.5 s, against 0.07 s.
 - A lookup returns everyone who has a matching pattern, nobody else, and nobody twice. Each comes
   with just its patterns that match, and the segments that their wildcards stood for, and at the
   highest level of its own matching subscriptions.
-- A recipient's matches come in the order that NOTES.md gives. None repeats, and none comes after
-  one whose pattern covers its own.
-- A change files, replaces or ends just the subscriptions that it names, and leaves the others' levels.
-- A move gives the new id the patterns of both, each at the higher of their levels, so it gets just
-  the messages that either would have. It leaves the old id with none, and returns how many that had.
-  Other ids' subscriptions, the covering patterns and their levels stay as they were. A move from an
-  id that has none, or to the same id, changes nothing and returns 0.
+- A recipient's matches come most specific first, as NOTES.md defines that. None repeats, and a
+  pattern always comes before any that covers it.
+- Subscribing or unsubscribing files, replaces or ends just the subscriptions that the call names.
+  All others stay, at the levels that they had.
+- A move gives the new id the patterns of both ids, so it gets just the messages that either would
+  have. Each keeps its level, or the higher one if both ids had it. The old id is left with none, and
+  the call returns how many it had. Other ids' subscriptions, the covering patterns and their levels
+  stay as they were. A move from an id that has none, or to the same id, changes nothing and returns 0.
 - `patterns_of` lists just the subscriber's patterns, each once.
-- The covering patterns and their levels are exactly those that Levels describes. For every topic, the
-  highest level among those that match it is the highest among the subscriptions that do, and none
-  matches a topic that nobody wants.
+- The covering patterns and their levels follow the rule under [Levels](#levels) exactly. So a hub
+  that forwards them fetches each topic at the highest level that anyone wants it, and fetches no
+  topic that nobody wants.
 - Each `Change` is exactly the difference between the covering patterns and their levels before and
   after the call, so a hub that acts on it holds just those. No pattern is in two of its sets.
-- `covers` is true just when one pattern matches all of the other's topics, apart from the tie above.
+- `a.covers(b)` is true just when `a` matches all of `b`'s topics, except that `+/#` doesn't cover `#`.
 - `parse` accepts just the texts whose wildcards are whole segments, with any `#` last, and returns
   the pattern that the text spells. Otherwise its error names the first faulty segment, and the fault.
 - A pattern prints as the very text that it was parsed from, so parsing that gives the same pattern.
-- A lookup makes one search of the trie, which goes down only from the nodes that fit its topic.
-  `subscribe` and `unsubscribe` search what a pattern covers only if their change reports it.
-- No index, sum or lookup in the package's own code can panic, and all of its loops end.
+- A lookup makes one search of the trie, which follows only the branches that fit its topic.
+  `subscribe` and `unsubscribe` search for what their pattern covers only if that pattern is in the
+  `Change` that they return.
+- Every call ends, and none panics in the package's own code, unless you ask `change.level_of` about
+  a pattern that didn't appear or change.
 
-The proofs of the index are checked with Int subscribers. They don't rule out running out of memory,
-and they say which searches are made, but not how long a call takes.
+The index is proved with Int subscribers. Other types, such as Text, run the same code, but the
+proofs aren't checked for them. No proof rules out running out of memory, or says how long a call takes.
+
+A hub's own `stet release` doesn't yet accept the last rule as proved, and so refuses a hub that calls
+`lookup` or `move_subscriptions`. That's an open bug, which REVIEWS.md describes.
 
 ## What's only tested
 - **Time.** test/costs.sh times lookups and changes, and fails if one is five times as slow when there
