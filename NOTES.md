@@ -1,11 +1,7 @@
 # Notes
 
 ## Open questions
-- **When both ids of a move have a pattern, is the higher level the one to keep?** The ticket moves
-  each subscription "at the level that it had", but an id has one level for a pattern. The package
-  keeps the higher, even if it's the new id's. Lowering that could change the covering patterns, and a
-  move returns only a count, so the hub couldn't be told (rule 6). A hub that wants the lower level
-  can `subscribe` after the move, and gets its `Change`.
+None.
 
 ## Rules that must always hold
 1. A lookup returns everyone who has a pattern that matches the topic, and nobody else.
