@@ -1,0 +1,25 @@
+# What the scripts that release a hub share. They start in the package's folder.
+
+package=$PWD
+work=$(mktemp -d)
+trap 'rm -rf "$work"' EXIT
+
+# Prints README.md's first block of code in this language.
+readme_block() {
+  awk -v fence='```'"$1" 'is_in && /^```/ { exit } is_in; $0 == fence { is_in = 1 }' \
+    "$package/README.md"
+}
+
+# Starts a new program with no code, and goes to its folder.
+new_hub() {
+  stet new "$work/hub" tool > /dev/null
+  cd "$work/hub"
+  rm -r src/* test
+}
+
+# Releases the hub, which has to print just this.
+release_prints() {
+  stet release
+  out/main > "$work/printed"
+  printf '%s\n' "$1" | diff - "$work/printed"
+}
