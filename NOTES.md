@@ -30,6 +30,7 @@ None.
 16. A move leaves the covering patterns and their levels as they were, since it reports no change.
 17. A move's cost goes with the number moved, however many patterns they cover and however many
     subscribers share them.
+18. A hub can be released, whichever of the documented calls it makes, even if it has to terminate.
 
 ## Other rules
 - Subscribing again replaces the level, and giving none means 0 then too. Doing so at the same level,
