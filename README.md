@@ -156,9 +156,6 @@ more are filed, as std's IdMap does there: 40,000 took 4.5 s, against 0.07 s.
 The index is proved with Int subscribers. Other types, such as Text, run the same code, but the
 proofs aren't checked for them. No proof rules out running out of memory, or says how long a call takes.
 
-A hub's own `stet release` doesn't yet accept the last rule as proved, and so refuses a hub that calls
-`lookup` or `move_subscriptions`. That's an open bug, which REVIEWS.md describes.
-
 ## What's only tested
 - **Time.** test/costs.sh times lookups and changes, and fails if one is five times as slow when there
   are a thousand times as many patterns that don't fit it. That includes every mix of up to four
@@ -171,6 +168,8 @@ A hub's own `stet release` doesn't yet accept the last rule as proved, and so re
 - **Memory.** The index's main tables stay as large as they were at its fullest, and later
   subscriptions use that room. Apart from those, a removal or a move frees what it no longer needs,
   so memory doesn't grow as subscribers come and go (tests/memory.tests).
+- **That a hub can be released.** test/release.sh releases the example above, and a hub that makes
+  every call and has to terminate, with Int subscribers and with Text ones.
 - **The words of a `PatternError`,** and `Change.is_empty`.
 - **That a caller can only make a pattern with `parse`,** which the proof of printing relies on.
   test/forged_pattern.sh checks that the compiler refuses the other ways.

@@ -53,7 +53,7 @@ pub fn Audience.remove(edit self, subscriber: S) {
 
 // Gives one subscriber's place to another. If that one is here already, it gets the higher of their
 // levels, so the audience's own level never changes.
-pub fn Audience.move(edit self, from: S, to: S) {
+internal fn Audience.move(edit self, from: S, to: S) {
   proved require @levels.has(from) and from != to
   claim not @levels.has(from)
   claim @levels.get(to) == max((old @levels)[from], (old @levels).get(to) else 0)
@@ -63,8 +63,7 @@ pub fn Audience.move(edit self, from: S, to: S) {
 
   claim @level() == (old self).level()
 
-  level = @levels[from]
-  @levels.swap_remove(from)
+  level = @levels.swap_remove(from) else panic("only a subscriber can move")
   @counts[level] -= 1
   @put(to, max(level, @levels.get(to) else level))
 

@@ -180,7 +180,7 @@ pub fn Cover.new() -> Cover {
 }
 
 // Moves a pattern from one level to another, where none means that it isn't filed.
-pub fn Cover.put(edit self, pattern: Pattern, from: Level?, to: Level?) -> Change {
+internal fn Cover.put(edit self, pattern: Pattern, from: Level?, to: Level?) -> Change {
   proved require @filed.get(pattern) == from
   claim every other: Pattern {
     @filed.get(other) == if other == pattern { to } else { (old @filed).get(other) }

@@ -28,7 +28,7 @@ pub fn Filed.level_of(self, pattern: Pattern) -> Level {
 }
 
 // Moves a pattern from one level to another, where none means that it isn't filed.
-pub fn Filed.put(edit self, pattern: Pattern, from: Level?, to: Level?) {
+internal fn Filed.put(edit self, pattern: Pattern, from: Level?, to: Level?) {
   proved require @get(pattern) == from
   claim every other: Pattern {
     @get(other) == if other == pattern { to } else { (old self).get(other) }

@@ -4,6 +4,9 @@
 pub module
 
 // A panic or an endless loop could take a whole hub down.
+// A hub's release checks loops and generic code's guards again, without the claims. So where only a
+// claim shows that a key is there, generic code has an `else panic`, which `claim never panics`
+// rules out.
 must only panic explicitly
 must terminate
 
@@ -238,6 +241,7 @@ pub fn TopicIndex.move_subscriptions(edit self, from: S, to: S) -> Int {
   }
 
   claim from == to or every topic: Text { not @wants(from, topic, 0) }
+  claim never panics
 
   if from == to { return 0 }
 
@@ -253,7 +257,8 @@ pub fn TopicIndex.move_subscriptions(edit self, from: S, to: S) -> Int {
         }
     }
 
-    @audiences[pattern].move(from, to)
+    edit audience = @audiences.get(pattern) else panic("a subscriber's pattern has an audience")
+    audience.move(from, to)
     @patterns.remove(from, pattern)
     @patterns.add(to, pattern)
   }
@@ -326,6 +331,7 @@ pub fn TopicIndex.lookup(self, topic: Str) -> List<Recipient<S>> {
 
   // It makes one search, which follows only the branches that fit the topic.
   claim Trie.patterns_covering.calls.size == 1 and Trie.patterns_covered_by never called
+  claim never panics
 
   segments = topic.split('/').list()
   patterns = @cover.filed.trie.patterns_covering(Pattern.of_topic(topic))
@@ -341,8 +347,8 @@ pub fn TopicIndex.lookup(self, topic: Str) -> List<Recipient<S>> {
 
     prove patterns.has(pattern)
     prove every earlier in patterns[..at] { is_more_specific(earlier, pattern) }
-    found = Frozen.of(Match.of(pattern, segments))
-    hand_out(edit deliveries, @audiences[pattern].levels, found)
+    audience = @audiences.get(pattern) else panic("a filed pattern has an audience")
+    hand_out(edit deliveries, audience.levels, Frozen.of(Match.of(pattern, segments)))
   }
 
   into_recipients(deliveries)

@@ -281,22 +281,24 @@ pub fn Trie.patterns_covered_by(self, wide: Pattern) -> List<Pattern> {
     return found
   }
 
-  spec var depth = wide.stem.size
-  while not level.is_empty() {
-    decreases @depth_limit() + 1 - depth
-    invariant depth >= wide.stem.size and @is_level_covered_by(level, wide.stem.value, depth)
+  // No trie is as deep as it has nodes. With that bound, a hub's release can see that this ends.
+  proof @is_shallower_than_its_size()
+  for depth in wide.stem.size..@nodes.size() {
+    invariant @is_level_covered_by(level, wide.stem.value, depth)
     invariant every narrow: Pattern {
       found.has(narrow) == (@has(narrow) and is_cover(wide, narrow) and narrow.stem.size < depth)
     }
 
-    prove level.has(level[0]) and depth <= @depth_limit()
+    if level.is_empty() {
+      proof @nothing_below(wide, depth)
+      break
+    }
+
     @collect(level, has_remainder: true, edit found)
     @collect(level, has_remainder: false, edit found)
     level = @children_covered_by(level, :wildcard)
-    spec depth += 1
   }
 
-  proof @nothing_below(wide, depth)
   found
 }
 

@@ -95,13 +95,21 @@ proof fn Trie.children_keep_order(self, id: Id<Node>) {
   }
 }
 
-// No node is deeper than this, so a search that keeps going down comes to an end.
-spec fn Trie.depth_limit(self) -> Int {
+// The way to a node passes through a different one at each depth.
+proof fn Trie.is_shallower_than_its_size(self) {
   claim every id: Id<Node> {
-    if @nodes.get(id) is some(node) { node.stem.size <= result }
+    if @nodes.get(id) is some(node) { node.stem.size < @nodes.size() }
+  } by {
+    if @nodes.has(id) { @has_room_for_ancestors(id) }
   }
+}
 
-  @nodes.values.sum(node => node.stem.size)
+proof fn Trie.has_room_for_ancestors(self, id: Id<Node>) {
+  require @nodes.has(id)
+  claim @nodes.at(id).stem.size < @nodes.size()
+
+  spec way = range_list(0, @nodes.at(id).stem.size + 1).map(depth => @ancestor(id, depth))
+  pigeonhole_in_range(way, ancestor => @nodes.position_of(ancestor), 0, @nodes.size())
 }
 
 // Returns the node at this depth on the way from the root to another.

@@ -19,7 +19,15 @@ new_hub() {
 
 # Releases the hub, which has to print just this.
 release_prints() {
-  stet release
+  stet release > "$work/report" 2>&1 || { cat "$work/report"; exit 1; }
+
+  # A `proved require` on a `pub fn` would have each hub redo much of the proof for its own types,
+  # which is slow and may not succeed. Such a function has to be `internal`.
+  if grep '^Proved' "$work/report"; then
+    echo "This hub has no claims, and had to prove the package's."
+    exit 1
+  fi
+
   out/main > "$work/printed"
   printf '%s\n' "$1" | diff - "$work/printed"
 }
