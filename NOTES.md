@@ -31,6 +31,9 @@ None.
 17. A move's cost goes with the number moved, however many patterns they cover and however many
     subscribers share them.
 18. A hub can be released, whichever of the documented calls it makes, even if it has to terminate.
+19. A `+` doesn't visit the branches that it stands for if some literal after it follows few different
+    beginnings, however many patterns have that literal. So filing or ending a map tile like
+    `cars/+/3/2/1` costs about the same among any number of cars, whichever came first.
 
 ## Other rules
 - Subscribing again replaces the level, and giving none means 0 then too. Doing so at the same level,

@@ -190,12 +190,12 @@ fn shapes() -> List<Text> {
 
 // The crowd branches at every depth, and all of its other segments are "common". So a search is
 // slow if it follows a `+` blindly, and also if it goes by the wrong literal.
-fn branching_index(crowd: Int) -> TopicIndex<Int> {
+fn branching_index(crowd: Int, top: Str = "") -> TopicIndex<Int> {
   var index = TopicIndex<Int>.new()
   for depth in 0..longest_shape {
     for n in 0..crowd {
       parts = List.filled_by(longest_shape, at => if at == depth { "n{n}" } else { Text("common") })
-      _ = index.subscribe(regular, Pattern.parse(parts.join("/")))
+      _ = index.subscribe(regular, Pattern.parse(top + parts.join("/")))
     }
   }
 
@@ -209,6 +209,18 @@ fn time_shape(edit index: TopicIndex<Int>, text: Str) -> Duration {
   elapsed = time(4, () => join_and_leave(edit index, visitor, text), calls: 10)
   _ = index.unsubscribe(regular, covered)
   elapsed
+}
+
+// Like `branching_index`, one segment further down, and with a second crowd that has "rare" at
+// every depth. That one's patterns only differ after it, so "rare" follows few different
+// beginnings.
+fn sharing_index(crowd: Int) -> TopicIndex<Int> {
+  var index = branching_index(crowd, top: "top/")
+  for n in 0..crowd {
+    _ = index.subscribe(regular, Pattern.parse("other/{"rare/".repeat(longest_shape)}n{n}"))
+  }
+
+  index
 }
 
 // A call's best time and its baseline's. A busy machine only ever adds to either.
@@ -249,6 +261,16 @@ fn record_moves(edit timings: Map<Text, Timing>) {
   }
 }
 
+fn record_shared_literals(edit timings: Map<Text, Timing>) {
+  var small = sharing_index(small_crowd), large = sharing_index(large_crowd)
+  for _ in 0..rounds {
+    for text in shapes().map(shape => "top/{shape}") {
+      baseline = time_shape(edit small, text)
+      record(edit timings, text, Timing { elapsed: time_shape(edit large, text), baseline })
+    }
+  }
+}
+
 fn main() -> u8 {
   var small = crowded_index(small_crowd), large = crowded_index(large_crowd)
   var sparse = branching_index(small_crowd), dense = branching_index(large_crowd)
@@ -270,6 +292,7 @@ fn main() -> u8 {
 
   record_levels(edit timings)
   record_moves(edit timings)
+  record_shared_literals(edit timings)
 
   var failures = 0
   for name, timing in timings {
