@@ -108,14 +108,21 @@ Moving from an id that has none, or from an id to itself, does nothing and retur
 ## Speed
 A lookup follows only the branches that fit its topic. A change costs about the same, however many
 share its pattern, unless that pattern appears, disappears or changes level as a covering one. Then it
-also searches for the patterns that it covers, at any level, either down the branches that its
-wildcards reach, or among those that share its rarest literal if they're fewer. So `+/+/sensor17` is
-quick in any index where few patterns have that sensor, while the cost of `#` or `+/+/smoke` grows with
-the index. Removing or lowering such a pattern also costs a lookup for each one that it displaced.
-`unsubscribe_all` costs a change for each of the subscriber's patterns. A move's cost goes with the
-number moved, however many patterns they cover and however many share them.
+also searches for the patterns that it covers, at any level, so the cost of `#` or `+/+/smoke` grows
+with how many those are. Removing or lowering such a pattern also costs a lookup for each one that it
+displaced. `unsubscribe_all` costs a change for each of the subscriber's patterns. A move's cost goes
+with the number moved, however many patterns they cover and however many share them.
 
-bench/main.stet times an index of a million subscriptions, which peaks at 900 MB. On one core, a
+For a pattern that covers nothing, **that search is only slow if a `+` stands for many branches, and
+every literal after it is on many branches too.** A literal's branches are the different beginnings
+that it follows in that position, however many patterns go on from them. Say that many cars each have
+`cars/vN/#`, and many trucks each have `trucks/tN/cmd`:
+- `cars/+/cmd` is slow, since `cmd` follows every truck. So is `cars/+`, which has no literal to go by.
+  Among 200,000 of each, either takes a few milliseconds.
+- A map tile like `cars/+/3/2/1` is quick among any number of cars and tiles, since its `3` only
+  follows `cars/+`.
+
+bench/main.stet times an index of a million subscriptions, which peaks at 850 MB. On one core, a
 lookup took about 1 µs plus 0.04 µs for each recipient, and filing or removing a literal pattern 2.5 µs.
 `+/+/sensor` took 10 ms to cover 10,000 patterns, and `#` took 1 s to cover all million. With all of
 those at level 1 or 2, the peak was 1,050 MB, and changing the level of `#` took 1 to 2 s. An empty
@@ -159,10 +166,11 @@ proofs aren't checked for them. No proof rules out running out of memory, or say
 ## What's only tested
 - **Time.** test/costs.sh times lookups and changes, and fails if one is five times as slow when there
   are a thousand times as many patterns that don't fit it. That includes every mix of up to four
-  wildcards and literals in which one literal is rare, and empty changes of level on patterns that
-  the crowd shares. It also checks that `unsubscribe_all` doesn't search the branches of the
-  subscriber's covered patterns, and holds a move to the same limit when its patterns cover the crowd
-  or are shared by it. The times under Speed were measured by hand.
+  wildcards and literals in which one literal is on few branches, even if the crowd has it, and
+  empty changes of level on patterns that the crowd shares. It also checks that `unsubscribe_all`
+  doesn't search the branches of the subscriber's covered patterns, and holds a move to the same limit
+  when its patterns cover the crowd or are shared by it. test/tiles.sh files 200,000 map tiles among
+  as many cars. The times under Speed were measured by hand.
 - **That nobody is served below their level partway through a change,** if the hub acts in the order
   given above.
 - **Memory.** The index's main tables stay as large as they were at its fullest, and later

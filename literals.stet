@@ -1,69 +1,84 @@
-// Finds stems by a literal that they have at some depth, whatever comes before it. A trie can only
-// do that by trying every branch.
+// Finds a trie's nodes by the literal that leads to them and its depth, whatever comes before it. A
+// trie can only do that by trying every branch.
 
 import ./multimap { MultiMap }
 import ./pattern { Segment }
 
-// V is whatever identifies a stem.
-pub type LiteralIndex<V: Key + Copy + Owned> { stems: MultiMap<Place, V> }
+// V is whatever identifies a node.
+pub type LiteralIndex<V: Key + Copy + Owned> { nodes: MultiMap<Place, V> }
 
 pub data Place { depth: Int, segment: Segment }
+
+// Where one of a stem's literals is, and how many nodes it leads to at that depth.
+pub data Shortcut { depth: Int, count: Size }
 
 pub fn LiteralIndex.new() -> LiteralIndex<V> {
   claim every place: Place, value: V { not result.has(place, value) }
 
-  LiteralIndex { stems: MultiMap.new() }
+  LiteralIndex { nodes: MultiMap.new() }
 }
 
-pub spec fn LiteralIndex.has(self, place: Place, value: V) -> Bool { @stems.has(place, value) }
+pub spec fn LiteralIndex.has(self, place: Place, value: V) -> Bool { @nodes.has(place, value) }
 
-// Whether a stem is listed under a place. Its first segment is left out, since a trie finds that.
-pub spec fn is_listed_at(stem: [Segment], place: Place) -> Bool {
-  0 < place.depth < stem.size
-    and stem[place.depth] == place.segment
-    and place.segment is :literal(_)
-}
+// A first segment is left out, since a trie finds that.
+pub fn Place.is_listed(self) -> Bool { @depth > 0 and @segment is :literal(_) }
 
-// Lists a stem under each of its literals, or takes it off those lists.
-pub fn LiteralIndex.put(edit self, stem: [Segment], value: V, is_listed: Bool) {
-  claim every place: Place, other: V {
-    @has(place, other)
-      == if other == value and is_listed_at(stem, place) {
-        is_listed
-      } else {
-        (old self).has(place, other)
-      }
+// Notes that the segment at a place leads to a node.
+pub fn LiteralIndex.add(edit self, place: Place, value: V) {
+  claim every p: Place, v: V {
+    @has(p, v) == ((p == place and v == value and place.is_listed()) or (old self).has(p, v))
   }
 
-  for depth, segment in stem {
-    if depth == 0 or segment is :wildcard { continue }
-    place = Place { depth, segment }
-    if is_listed { @stems.add(place, value) } else { @stems.remove(place, value) }
+  if place.is_listed() { @nodes.add(place, value) }
+}
+
+pub fn LiteralIndex.remove(edit self, place: Place, value: V) {
+  claim every p: Place, v: V {
+    @has(p, v) == (not (p == place and v == value and place.is_listed()) and (old self).has(p, v))
+  }
+
+  if place.is_listed() { @nodes.remove(place, value) }
+}
+
+// For each of a stem's wildcards, returns the later literal that leads to the fewest nodes. A tie
+// goes to the last, which skips the most.
+pub fn LiteralIndex.shortcuts(self, stem: [Segment]) -> List<Shortcut?> {
+  claim result.size == stem.size
+  claim every at, shortcut in result { is_ahead(shortcut, stem, at) }
+
+  var shortcuts = List<Shortcut?>.filled(stem.size, none), rarest: Shortcut? = none
+  first_wildcard = stem.find(:wildcard) else return shortcuts
+  for depth in reverse first_wildcard..stem.size {
+    invariant is_ahead(rarest, stem, depth - 1)
+    invariant every at, shortcut in shortcuts { is_ahead(shortcut, stem, at) }
+
+    if stem[depth] is :wildcard {
+      shortcuts[depth] = rarest
+    } else {
+      count = @count_at(Place { depth, segment: stem[depth] })
+      if rarest is some(later) and later.count <= count { continue }
+      rarest = Shortcut { depth, count }
+    }
+  }
+
+  shortcuts
+}
+
+// Whether a shortcut, if there is one, goes to a literal that comes after this position.
+pub spec fn is_ahead(shortcut: Shortcut?, stem: [Segment], at: Int) -> Bool {
+  if shortcut is some(to) {
+    at < to.depth and stem.get(to.depth) is some(:literal(_))
+  } else {
+    true
   }
 }
 
-// Of the literals that follow a stem's first wildcard, returns the one that the fewest stems share.
-pub fn LiteralIndex.rarest_after_wildcard(self, stem: [Segment]) -> Place? {
-  claim if result is some(place) { is_listed_at(stem, place) }
-
-  first_wildcard = try stem.find(:wildcard)
-  var rarest: Place? = none, fewest = 0
-  for depth in first_wildcard + 1..stem.size {
-    if stem[depth] is :wildcard { continue }
-    place = Place { depth, segment: stem[depth] }
-    count = @count_at(place)
-    if rarest is none or count < fewest { (rarest, fewest) = (place, count) }
-  }
-
-  rarest
-}
-
-pub fn LiteralIndex.count_at(self, place: Place) -> Size {
-  if @stems.groups.get(place) is some(group) { group.values.size } else { 0 }
+fn LiteralIndex.count_at(self, place: Place) -> Size {
+  if @nodes.groups.get(place) is some(group) { group.values.size } else { 0 }
 }
 
 pub fn LiteralIndex.listed_at(self, place: Place) -> List<V> {
   claim every value: V { result.has(value) == @has(place, value) }
 
-  if @stems.groups.get(place) is some(group) { group.values.keys() } else { [] }
+  if @nodes.groups.get(place) is some(group) { group.values.keys() } else { [] }
 }

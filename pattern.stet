@@ -85,11 +85,18 @@ pub fn Pattern.matches(self, topic: Str) -> Bool {
 pub fn Pattern.covers(self, other: Pattern) -> Bool {
   claim result == is_cover(self, other)
 
-  if @stem.size > other.stem.size { return false }
   if not @has_remainder and (other.has_remainder or @stem.size < other.stem.size) { return false }
+  covers_start(@stem.value, other.stem.value)
+}
 
-  for at, segment in @stem {
-    if segment is :literal(_) and segment != other.stem[at] { return false }
+// Whether one stem covers the start of another.
+internal fn covers_start(wide: [Segment], narrow: [Segment]) -> Bool {
+  claim result == covers_up_to(wide, narrow, wide.size)
+
+  if wide.size > narrow.size { return false }
+
+  for at, segment in wide {
+    if segment is :literal(_) and segment != narrow[at] { return false }
   }
 
   true

@@ -4,9 +4,9 @@
 part proofs/trie
 
 import idmap { Id, IdMap }
-import ./literals { LiteralIndex, Place, is_listed_at }
+import ./literals { LiteralIndex, Place }
 import ./pattern {
-  Pattern, Segment, covers_up_to, has_earlier_literal, is_cover, is_more_specific,
+  Pattern, Segment, covers_start, covers_up_to, has_earlier_literal, is_cover, is_more_specific,
   is_most_specific_first,
 }
 import ./peak { Peak }
@@ -41,10 +41,16 @@ pub type Trie { nodes: IdMap<Node>, root: Id<Node>, by_literal: LiteralIndex<Id<
       pattern.stem.value == node.stem and pattern.has_remainder == has_remainder
     }
   }
-  // Just the nodes that hold a pattern are listed under the literals of their stems.
+  claim every id: Id<Node> {
+    if @nodes.get(id) is some(node) { begins_with(node.example.value, node.stem) }
+  }
+  // A node is listed under the last segment of its stem, and no other.
   claim every place: Place, id: Id<Node> {
     @by_literal.has(place, id)
-      == (@nodes.get(id) is some(node) and node.holds_any() and is_listed_at(node.stem, place))
+      == (place.is_listed()
+        and @nodes.get(id) is some(node)
+        and node.stem.size == place.depth + 1
+        and node.stem[place.depth] == place.segment)
   }
 
 // The segments on the way to a node spell a stem, and it holds the patterns that have that stem.
@@ -53,6 +59,10 @@ type Node {
   children_peak: Peak = Peak.new(),
   without_remainder: Pattern? = none,
   with_remainder: Pattern? = none,
+
+  // The stem of some pattern here or further down, which begins with this node's. It's shared with
+  // that pattern, where a stem for each node would take room for the square of its length.
+  example: Frozen<List<Segment>>,
   stem: ProofOnly<List<Segment>> = proof_only([]),
   parent: ProofOnly<Id<Node>?> = proof_only(none),
 }
@@ -70,11 +80,13 @@ fn Node.remove_child(edit self, segment: Segment) {
   if @children_peak.should_shrink(@children.size) { @children.shrink_to_fit() }
 }
 
-fn Node.holds_any(self) -> Bool {
-  @without_remainder is not none or @with_remainder is not none
+fn Node.is_unused(self) -> Bool {
+  @children.is_empty() and @without_remainder is none and @with_remainder is none
 }
 
-fn Node.is_unused(self) -> Bool { @children.is_empty() and not @holds_any() }
+spec fn begins_with(stem: [Segment], start: [Segment]) -> Bool {
+  start.size <= stem.size and stem[..start.size] == start
+}
 
 // Whether a pattern is filed.
 pub spec fn Trie.has(self, pattern: Pattern) -> Bool {
@@ -87,7 +99,7 @@ pub fn Trie.new() -> Trie {
   claim every pattern: Pattern { not result.has(pattern) }
 
   var nodes = IdMap<Node>.new()
-  root = nodes.add(Node {})
+  root = nodes.add(Node { example: Frozen.of([]) })
   Trie { nodes, root, by_literal: LiteralIndex.new() }
 }
 
@@ -98,7 +110,7 @@ pub fn Trie.add(edit self, pattern: Pattern) {
   for depth, segment in pattern.stem.value {
     invariant @nodes.has(id) and @nodes.at(id).stem == pattern.stem[..depth]
 
-    id = @nodes.at(id).children.get(segment) else @add_child(id, segment)
+    id = @nodes.at(id).children.get(segment) else @add_child(id, pattern, depth)
   }
 
   @put(id, pattern, is_filed: true)
@@ -117,7 +129,6 @@ fn Trie.put(edit self, id: Id<Node>, pattern: Pattern, is_filed: Bool) {
   }
 
   @nodes.at(id).put(pattern.has_remainder, if is_filed { pattern } else { none })
-  @by_literal.put(pattern.stem.value, id, is_listed: @nodes.at(id).holds_any())
 
   // No other node can hold it, since a stem has only one.
   prove every at: Id<Node> {
@@ -129,20 +140,23 @@ fn Trie.put(edit self, id: Id<Node>, pattern: Pattern, is_filed: Bool) {
   }
 }
 
-fn Trie.add_child(edit self, parent: Id<Node>, segment: Segment) -> Id<Node> {
-  proved require @nodes.has(parent) and not @nodes.at(parent).children.has(segment)
-  claim @nodes.has(result) and @nodes.at(result).stem == (old @nodes).at(parent).stem + [segment]
-  claim every pattern: Pattern { @has(pattern) == (old self).has(pattern) }
+// Adds the node that a pattern's segment at this depth leads to.
+fn Trie.add_child(edit self, parent: Id<Node>, pattern: Pattern, depth: Int) -> Id<Node> {
+  proved require 0 <= depth < pattern.stem.size and @is_at(parent, pattern.stem[..depth])
+  proved require not @nodes.at(parent).children.has(pattern.stem[depth])
+  claim @is_at(result, pattern.stem[..depth + 1])
+  claim every other: Pattern { @has(other) == (old self).has(other) }
 
+  segment = pattern.stem[depth]
   child = @nodes.add(Node {
+    example: pattern.stem,
     stem: proof_only(@nodes.at(parent).stem + [segment]),
     parent: proof_only(parent),
   })
 
   @nodes.at(parent).children[segment] = child
-  prove every id: Id<Node>, pattern: Pattern {
-    @holds(id, pattern) == (old self).holds(id, pattern)
-  }
+  @by_literal.add(Place { depth, segment }, child)
+  prove every id: Id<Node>, other: Pattern { @holds(id, other) == (old self).holds(id, other) }
 
   child
 }
@@ -166,15 +180,44 @@ pub fn Trie.remove(edit self, pattern: Pattern) {
     invariant @is_at(id, pattern.stem[..depth])
     invariant every at in 0..depth { @is_at(ancestors[at], pattern.stem[..at]) }
 
-    if not @nodes.at(id).is_unused() { return }
-    @remove_child(parent, pattern.stem[depth], id)
+    if @nodes.at(id).is_unused() {
+      @remove_child(parent, depth, pattern.stem[depth], id)
+    } else {
+      @renew_example(id)
+    }
+
     id = parent
   }
 }
 
-fn Trie.remove_child(edit self, parent: Id<Node>, segment: Segment, child: Id<Node>) {
-  proved require @nodes.has(parent) and @is_at(child, @nodes.at(parent).stem + [segment])
-  proved require @nodes.at(child).is_unused()
+// Keeps a node from holding on to the stem of a pattern that has gone, once its children don't.
+fn Trie.renew_example(edit self, id: Id<Node>) {
+  proved require @nodes.has(id) and not @nodes.at(id).is_unused()
+  claim every pattern: Pattern { @has(pattern) == (old self).has(pattern) }
+  claim every other: Id<Node> {
+    if (old @nodes).get(other) is some(node) { @is_at(other, node.stem) }
+  }
+
+  node = @nodes.at(id)
+  example = if (node.without_remainder else node.with_remainder) is some(pattern) {
+    pattern.stem
+  } else {
+    child = node.children.value_at(0)
+    prove node.children.get(node.children.key_at(0)) == child
+    prove @nodes.at(child).stem[..node.stem.size] == node.stem
+    @nodes.at(child).example
+  }
+
+  prove begins_with(example.value, node.stem)
+  @nodes.at(id).example = example
+  prove every at: Id<Node>, pattern: Pattern {
+    @holds(at, pattern) == (old self).holds(at, pattern)
+  }
+}
+
+fn Trie.remove_child(edit self, parent: Id<Node>, depth: Int, segment: Segment, child: Id<Node>) {
+  proved require @nodes.has(parent) and @nodes.at(parent).stem.size == depth
+  proved require @is_at(child, @nodes.at(parent).stem + [segment]) and @nodes.at(child).is_unused()
   claim every pattern: Pattern { @has(pattern) == (old self).has(pattern) }
   claim every id: Id<Node> {
     if id != child and (old @nodes).get(id) is some(node) { @is_at(id, node.stem) }
@@ -182,6 +225,7 @@ fn Trie.remove_child(edit self, parent: Id<Node>, segment: Segment, child: Id<No
 
   prove @nodes.at(parent).children.get(segment) == child
   @nodes.at(parent).remove_child(segment)
+  @by_literal.remove(Place { depth, segment }, child)
   _ = @nodes.remove(child)
   prove every id: Id<Node>, pattern: Pattern {
     @holds(id, pattern) == (old self).holds(id, pattern)
@@ -260,22 +304,7 @@ pub fn Trie.patterns_covered_by(self, wide: Pattern) -> List<Pattern> {
     result.has(narrow) == (@has(narrow) and is_cover(wide, narrow))
   }
 
-  rarest = @by_literal.rarest_after_wildcard(wide.stem.value)
-  var found = List<Pattern>(), level: List<Id<Node>> = [@root]
-  for depth, segment in wide.stem.value {
-    invariant @is_level_covered_by(level, wide.stem.value, depth)
-
-    // A wildcard leads down every branch. It's quicker to try each pattern that shares a later
-    // literal, if there are fewer of those.
-    if segment is :wildcard
-        and rarest is some(place)
-        and @has_more_children(level, @by_literal.count_at(place)) {
-      return @covered_sharing(place, wide)
-    }
-
-    level = @children_covered_by(level, segment)
-  }
-
+  var found = List<Pattern>(), level = @nodes_covered_by(wide.stem.value)
   if not wide.has_remainder {
     @collect(level, has_remainder: false, edit found)
     return found
@@ -302,6 +331,31 @@ pub fn Trie.patterns_covered_by(self, wide: Pattern) -> List<Pattern> {
   found
 }
 
+// Returns the nodes as deep as this stem whose own stems it covers.
+fn Trie.nodes_covered_by(self, wide: [Segment]) -> List<Id<Node>> {
+  claim @is_level_covered_by(result, wide, wide.size)
+
+  shortcuts = @by_literal.shortcuts(wide)
+  var level: List<Id<Node>> = [@root], reached = 0
+  for depth, segment in wide {
+    invariant depth <= reached <= wide.size and @is_level_covered_by(level, wide, reached)
+
+    if depth < reached { continue }
+
+    // A wildcard leads down every branch. It's quicker to skip to the nodes that a later literal
+    // leads to, if there are fewer of those.
+    if shortcuts[depth] is some(shortcut) and @has_more_children(level, shortcut.count) {
+      reached = shortcut.depth + 1
+      level = @covered_ending(wide[..reached])
+    } else {
+      reached = depth + 1
+      level = @children_covered_by(level, segment)
+    }
+  }
+
+  level
+}
+
 // Whether these nodes have more children between them than the limit.
 fn Trie.has_more_children(self, level: [Id<Node>], limit: Size) -> Bool {
   proved require every id in level { @nodes.has(id) }
@@ -314,18 +368,14 @@ fn Trie.has_more_children(self, level: [Id<Node>], limit: Size) -> Bool {
   false
 }
 
-// Returns the patterns that this one covers, by trying all that share one of its literals.
-fn Trie.covered_sharing(self, place: Place, wide: Pattern) -> List<Pattern> {
-  proved require is_listed_at(wide.stem.value, place)
-  claim every narrow: Pattern {
-    result.has(narrow) == (@has(narrow) and is_cover(wide, narrow))
-  }
+// Returns the nodes whose stems this one covers, by trying all that its last segment leads to.
+fn Trie.covered_ending(self, wide: [Segment]) -> List<Id<Node>> {
+  proved require wide.size > 1 and wide[wide.size - 1] is :literal(_)
+  claim @is_level_covered_by(result, wide, wide.size)
 
-  ids = @by_literal.listed_at(place)
-  var sharing = List<Pattern>()
-  @collect(ids, has_remainder: true, edit sharing)
-  @collect(ids, has_remainder: false, edit sharing)
-  sharing.filter(narrow => wide.covers(narrow))
+  depth = wide.size - 1
+  @by_literal.listed_at(Place { depth, segment: wide[depth] })
+    .filter(id => covers_start(wide[..depth], @nodes.at(id).example.value))
 }
 
 fn Trie.children_covered_by(self, level: [Id<Node>], segment: Segment) -> List<Id<Node>> {

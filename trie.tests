@@ -42,6 +42,12 @@ test "both searches agree with the model after additions and removals" (
   }
 
   expect trie.nodes.size() == trie_of(texts).nodes.size()
+
+  // No node keeps the stem of a pattern that has gone.
+  stems = Set.of(texts.map(text => copy Pattern.parse(text).stem.value))
+  for id in trie.nodes.ids() {
+    expect id == trie.root or stems.has(trie.nodes.at(id).example.value)
+  }
 }
 
 test "removing every pattern leaves only the root" {

@@ -35,6 +35,22 @@ test "a crowd that moves to one id doesn't keep the room that it took" {
   expect patterns_left == 200
 }
 
+test "a long pattern that has gone isn't kept by a short one that began the same way" {
+  patterns_left = tasks.isolated(limits: tasks.Limits { memory: 4 << 20 }, () => {
+    var index = TopicIndex<Int>.new()
+    for game in 0..100 {
+      long = Pattern.parse("game/{game}/score/{"x".repeat(100_000)}")
+      _ = index.subscribe(0, long)
+      _ = index.subscribe(0, Pattern.parse("game/{game}/score"))
+      _ = index.unsubscribe(0, long)
+    }
+
+    index.covering().size
+  })
+
+  expect patterns_left == 100
+}
+
 // How one part of a subscription varies, as crowds come and go.
 type Part = never_varies | by_crowd | by_member
 
