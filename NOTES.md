@@ -34,6 +34,8 @@ None.
 19. A `+` doesn't visit the branches that it stands for if some literal after it follows few different
     beginnings, however many patterns have that literal. So filing or ending a map tile like
     `cars/+/3/2/1` costs about the same among any number of cars, whichever came first.
+20. The package publishes with no warning, and a hub that trusts the published copy can rely on its
+    claims.
 
 ## Other rules
 - Subscribing again replaces the level, and giving none means 0 then too. Doing so at the same level,

@@ -4,6 +4,9 @@
 set -eu
 . test/support/hub.sh
 
+# Publishing writes package.proved in the folder.
+cp -R "$package" "$work/topics"
+cd "$work/topics"
 stet publish "$work/published" topics 1.0.0 > "$work/publishing" 2>&1 || is_refused=yes
 cat "$work/publishing"
 [ -z "${is_refused-}" ]
@@ -21,3 +24,17 @@ stet add hub/topics 1.0.0
 echo "README.md's example"
 readme_block stet > src/main.stet
 release_prints "$(readme_block text)"
+
+echo "A hub that relies on the claims, and proves them again"
+cp "$package/test/support/relying.stet.in" src/main.stet
+stet release
+
+echo "The same hub, once it trusts the package"
+sed -E 's|^package hub/topics .*|& trusted|' package.stet > "$work/trusting"
+mv "$work/trusting" package.stet
+stet release 2>&1 | tee "$work/report"
+grep -q '^release: passed' "$work/report"
+[ "$(out/main)" = '["c2"] 1' ]
+
+# It has six claims of its own, and mustn't have had to prove any others.
+grep -q '^Proved  *6 claims' "$work/report"
