@@ -160,8 +160,14 @@ more are filed, as std's IdMap does there: 40,000 took 4.5 s, against 0.07 s.
 - Every call ends, and none panics in the package's own code, unless you ask `change.level_of` about
   a pattern that didn't appear or change.
 
-The index is proved with Int subscribers. Other types, such as Text, run the same code, but the
-proofs aren't checked for them. No proof rules out running out of memory, or says how long a call takes.
+`stet prove` proves the index with Int subscribers. `stet publish` proves all but the last two of those
+rules again for any type of subscriber. No proof rules out running out of memory, or says how long a
+call takes.
+
+To rely on one of these rules in a hub's own proofs, put a claim on the hub's function that makes the
+call, as test/support/relying.stet.in does. The hub's release then proves what it needs of the package,
+which takes about half a minute. If the hub added a published copy, and its entry in package.stet ends
+in `trusted`, the release assumes the package's claims instead. A hub with no claims needs neither.
 
 ## What's only tested
 - **Time.** test/costs.sh times lookups and changes, and fails if one is five times as slow when there
@@ -177,7 +183,9 @@ proofs aren't checked for them. No proof rules out running out of memory, or say
   subscriptions use that room. Apart from those, a removal or a move frees what it no longer needs,
   so memory doesn't grow as subscribers come and go (tests/memory.tests).
 - **That a hub can be released.** test/release.sh releases the example above, and a hub that makes
-  every call and has to terminate, with Int subscribers and with Text ones.
+  every call and has to terminate, with Int subscribers and with Text ones. slow/publish.sh checks
+  that publishing gives no warning, and releases hubs that use the published copy and rely on its
+  claims. It takes minutes, so `stet test --scripts` doesn't run it.
 - **The words of a `PatternError`,** and `Change.is_empty`.
 - **That a caller can only make a pattern with `parse`,** which the proof of printing relies on.
   test/forged_pattern.sh checks that the compiler refuses the other ways.

@@ -1,6 +1,7 @@
 // Keeps track of which patterns in a collection no other single one covers at as high a level.
 
-part proofs/cover
+// These aren't in proofs/, since a hub that trusts the package isn't given what's there.
+part lemmas/cover
 
 import ./filed { Filed, is_displaced, outranks }
 import ./level { Level }
@@ -254,7 +255,7 @@ fn Cover.lower(edit self, pattern: Pattern, from: Level, to: Level?) -> Change {
       change.disappeared.add(pattern)
     }
 
-    released = @filed.within(pattern).filter(narrow => is_released(@filed, narrow, pattern, from))
+    released = released_by(@filed, pattern, from)
     change.appeared = Set.of(released)
     change.note_levels(released, @filed)
   }
@@ -263,15 +264,19 @@ fn Cover.lower(edit self, pattern: Pattern, from: Level, to: Level?) -> Change {
   change
 }
 
-// Whether a pattern that's within a wide one was displaced by it at its earlier level, and nothing
-// displaces it now.
-fn is_released(filed: Filed, narrow: Pattern, wide: Pattern, from: Level) -> Bool {
-  claim if filed.get(narrow) is some(level) and is_as_wide(wide, narrow) {
-    result == (is_displaced(narrow, level, wide, from) and is_uncovered(filed, narrow))
+// Returns the patterns that a wide one displaced at its earlier level, and that nothing does now.
+fn released_by(filed: Filed, wide: Pattern, from: Level) -> List<Pattern> {
+  claim every narrow: Pattern {
+    result.has(narrow)
+      == (filed.get(narrow) is some(level)
+        and is_displaced(narrow, level, wide, from)
+        and is_uncovered(filed, narrow))
   }
 
-  level = filed.level_of(narrow)
-  outranks(wide, from, narrow, level) and not filed.displaces(narrow, level)
+  filed.within(wide).filter(narrow => {
+    level = filed.level_of(narrow)
+    outranks(wide, from, narrow, level) and not filed.displaces(narrow, level)
+  })
 }
 
 fn apply(edit covering: Set<Pattern>, change: Change) {

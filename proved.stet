@@ -1,18 +1,59 @@
 // Laws about the package. This file is only here for its proofs, and users can't import it.
 import ./cover { Change, Cover }
+import ./level { Level }
 import ./pattern { Pattern, is_as_wide, is_cover, is_match, written_parts }
+import ./topics { Recipient, TopicIndex }
+import ./trie { Trie }
+
+// These three say which searches a call makes. They're for Int subscribers, since a proof for any
+// type can't see what that type's own `==` calls, and importers could then assume no claim at all.
+
+// A lookup makes one search, which follows only the branches that fit the topic.
+pub fn lookup_searches_once(index: TopicIndex<Int>, topic: Str) -> List<Recipient<Int>> {
+  claim Trie.patterns_covering.calls.size == 1 and Trie.patterns_covered_by never called
+
+  index.lookup(topic)
+}
+
+// The search for what a pattern covers is only for a pattern that the change reports.
+pub fn subscribe_searches_if_reported(
+  edit index: TopicIndex<Int>,
+  subscriber: Int,
+  pattern: Pattern,
+  level: Level,
+) -> Change {
+  claim result.has(pattern) or Trie.patterns_covered_by never called
+
+  index.subscribe(subscriber, pattern, level)
+}
+
+pub fn unsubscribe_searches_if_reported(
+  edit index: TopicIndex<Int>,
+  subscriber: Int,
+  pattern: Pattern,
+) -> Change {
+  claim result.has(pattern) or Trie.patterns_covered_by never called
+
+  index.unsubscribe(subscriber, pattern)
+}
 
 // A pattern prints as the very text that it was parsed from, and callers can't make one any other
-// way.
+// way. The `require` is the limit on any text in a program, which publishing needs spelled out.
 pub proof fn prints_as_written(text: Str) {
-  claim if Pattern.parse(text) returns pattern { pattern.text() == text }
+  require text.size <= 1 << 48
+  claim if Pattern.parse(text) returns pattern and pattern.text() returns printed {
+    printed == text
+  }
 
   if Pattern.parse(text) returns pattern { prove written_parts(pattern) == text.parts('/') }
 }
 
 // A source that's sent a pattern's text accepts it, and reads the same pattern from it.
 pub proof fn source_reads_the_same_pattern(text: Str) {
-  claim if Pattern.parse(text) returns pattern { Pattern.parse("{pattern}") == pattern }
+  require text.size <= 1 << 48
+  claim if Pattern.parse(text) returns pattern and pattern.text() returns printed {
+    Pattern.parse(printed) == pattern
+  }
 
   prints_as_written(text)
 }

@@ -15,7 +15,6 @@ import ./cover { Cover, covering_matches_the_same_topics }
 import ./filed { is_displaced }
 import ./level
 import ./multimap { MultiMap }
-import ./trie { Trie }
 import ./pattern { is_cover, is_match, is_more_specific, no_cover_comes_first }
 
 pub type Pattern = pattern.Pattern
@@ -159,7 +158,6 @@ pub fn TopicIndex.subscribe(
 
   claim result.is_between((old self).covering(), @covering())
   claim result.has_levels_between(old @cover, @cover)
-  claim result.has(pattern) or Trie.patterns_covered_by never called
 
   edit audience = @audiences.get_or_insert(pattern, Audience.new())
   from = audience.level()
@@ -179,7 +177,6 @@ pub fn TopicIndex.unsubscribe(edit self, subscriber: S, pattern: Pattern) -> Cha
   claim result.is_between((old self).covering(), @covering())
   claim result.has_levels_between(old @cover, @cover)
   claim @cover.has_fallen_from(old @cover)
-  claim result.has(pattern) or Trie.patterns_covered_by never called
 
   edit audience = @audiences.get(pattern) else return Change {}
   from = audience.level()
@@ -257,13 +254,29 @@ pub fn TopicIndex.move_subscriptions(edit self, from: S, to: S) -> Int {
         }
     }
 
-    edit audience = @audiences.get(pattern) else panic("a subscriber's pattern has an audience")
-    audience.move(from, to)
-    @patterns.remove(from, pattern)
-    @patterns.add(to, pattern)
+    @move_one(pattern, from, to)
   }
 
   patterns.size
+}
+
+fn TopicIndex.move_one(edit self, pattern: Pattern, from: S, to: S) {
+  proved require @is_subscribed(from, pattern) and from != to
+  claim every s: S, p: Pattern {
+    @level_of(s, p)
+      == if p == pattern {
+        (old self).level_after_move(s, p, from, to)
+      } else {
+        (old self).level_of(s, p)
+      }
+  }
+
+  claim identical(@cover, old @cover)
+
+  edit audience = @audiences.get(pattern) else panic("a subscriber's pattern has an audience")
+  audience.move(from, to)
+  @patterns.remove(from, pattern)
+  @patterns.add(to, pattern)
 }
 
 // The level that a subscription has once one id's have moved to another, or none if it's not there.
@@ -329,8 +342,6 @@ pub fn TopicIndex.lookup(self, topic: Str) -> List<Recipient<S>> {
     no_cover_comes_first()
   }
 
-  // It makes one search, which follows only the branches that fit the topic.
-  claim Trie.patterns_covering.calls.size == 1 and Trie.patterns_covered_by never called
   claim never panics
 
   segments = topic.split('/').list()

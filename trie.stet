@@ -1,7 +1,8 @@
 // A set of patterns, filed by their stems so that related ones can be found without trying them
 // all.
 
-part proofs/trie
+// These aren't in proofs/, since a hub that trusts the package isn't given what's there.
+part lemmas/trie
 
 import idmap { Id, IdMap }
 import ./literals { LiteralIndex, Place }
