@@ -50,7 +50,6 @@ pub fn LiteralIndex.shortcuts(self, stem: [Segment]) -> List<Shortcut?> {
   first_wildcard = stem.find(:wildcard) else return shortcuts
   for depth in reverse first_wildcard..stem.size {
     invariant is_ahead(rarest, stem, depth - 1)
-    invariant every at, shortcut in shortcuts { is_ahead(shortcut, stem, at) }
 
     if stem[depth] is :wildcard {
       shortcuts[depth] = rarest

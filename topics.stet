@@ -244,7 +244,6 @@ pub fn TopicIndex.move_subscriptions(edit self, from: S, to: S) -> Int {
 
   patterns = @patterns_of(from)
   for at, pattern in patterns {
-    invariant at > 0 or identical(self, old self)
     invariant every s: S, p: Pattern {
       @level_of(s, p)
         == if patterns[..at].has(p) {

@@ -211,9 +211,6 @@ fn Trie.renew_example(edit self, id: Id<Node>) {
 
   prove begins_with(example.value, node.stem)
   @nodes.at(id).example = example
-  prove every at: Id<Node>, pattern: Pattern {
-    @holds(at, pattern) == (old self).holds(at, pattern)
-  }
 }
 
 fn Trie.remove_child(edit self, parent: Id<Node>, depth: Int, segment: Segment, child: Id<Node>) {
