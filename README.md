@@ -125,7 +125,7 @@ that it follows in that position, however many patterns go on from them. Say tha
 bench/main.stet times an index of a million subscriptions, which peaks at 850 MB. On one core, a
 lookup took about 1 µs plus 0.04 µs for each recipient, and filing or removing a literal pattern 2.5 µs.
 `+/+/sensor` took 10 ms to cover 10,000 patterns, and `#` took 1 s to cover all million. With all of
-those at level 1 or 2, the peak was 1,050 MB, and changing the level of `#` took 1 to 2 s. An empty
+those at level 1 or 2, the peak was 950 MB, and changing the level of `#` took 1 to 2 s. An empty
 change on a `#` that 100,000 shared took 0.2 µs. Moving 100 subscriptions that covered all million
 took 16 µs, and moving a million took 0.7 s.
 
@@ -168,6 +168,9 @@ To rely on one of these rules in a hub's own proofs, put a claim on the hub's fu
 call, as test/support/relying.stet.in does. The hub's release then proves what it needs of the package,
 which takes about half a minute. If the hub added a published copy, and its entry in package.stet ends
 in `trusted`, the release assumes the package's claims instead. A hub with no claims needs neither.
+
+A hub may say `must terminate` and `must only panic explicitly`. A file that calls the index can't say
+`must not panic`, since a hub's release doesn't take the last rule as enough for that.
 
 ## What's only tested
 - **Time.** test/costs.sh times lookups and changes, and fails if one is five times as slow when there
