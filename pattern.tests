@@ -36,6 +36,17 @@ test "nothing can follow a remainder" {
   expect Pattern.parse(each("a/#/b", "a/#/", "+/#/#")) fails :remainder_not_last(1)
 }
 
+fn complaint_about(text: Str) -> Text? {
+  _ = Pattern.parse(text) catch e { return "{e}" }
+  none
+}
+
+test "of two faults, the first is reported" {
+  expect complaint_about("a+/#/b") == "segment 1 has a + or a # beside other text"
+  expect complaint_about("#/a+") == "segment 1 is a #, which can only come last"
+  expect complaint_about("a/#/b#") == "segment 2 is a #, which can only come last"
+}
+
 expect "{PatternError.remainder_not_last(0)}" == "segment 1 is a #, which can only come last"
 expect "{PatternError.wildcard_inside_segment(1)}" == "segment 2 has a + or a # beside other text"
 expect Set.of([Pattern.parse("a/+"), Pattern.parse("a/+"), Pattern.parse("a/+/#")]).size == 2

@@ -42,3 +42,10 @@ pub fn Hub.covering(self) -> List<Text> {
 pub fn Hub.recipients(self, topic: Str) -> List<Text> {
   @index.lookup(topic).map(recipient => "{recipient.subscriber} at {recipient.level}").sorted()
 }
+
+// Returns what the `+`s and the `#` stood for in a recipient's most specific match.
+pub fn Hub.captures(self, name: Str, topic: Str) -> (List<Text>, List<Text>) {
+  recipients = @index.lookup(topic)
+  recipient = recipients.first_where(found => found.subscriber == name) else panic("no {name}")
+  (recipient.matches[0].captures, recipient.matches[0].remainder)
+}

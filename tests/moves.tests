@@ -75,3 +75,18 @@ test "a pattern that both ids have is counted, and becomes one subscription at t
   _ = hub.unsubscribe("c2", "a/#")
   expect hub.recipients("a/b") == ["bo at 1"] and hub.covering() == ["a/b at 1"]
 }
+
+test "a move there and back takes both ids' subscriptions" {
+  var hub = hub_of([
+    ("ann", "a/#", 2),
+    ("ann", "b", 1),
+    ("bo", "a/#", 1),
+    ("cy", "a/b", 2),
+    ("cy", "a/c", 1),
+  ])
+  expect hub.index.move_subscriptions("ann", "bo") == 2
+  expect hub.index.move_subscriptions("bo", "ann") == 2
+  expect hub.recipients("a/c") == ["ann at 2", "cy at 1"]
+  expect described(hub.index.unsubscribe_all("ann"))
+    == ["start a/b at 2", "start a/c at 1", "stop a/#", "stop b"]
+}

@@ -1,0 +1,47 @@
+// Worked examples of which patterns are covering ones.
+
+import ./helpers { Hub, described, hub_of }
+
+test "empty segments count" {
+  var hub = Hub {}
+  expect hub.subscribe("ann", "", 1) == ["start  at 1"]
+  expect hub.subscribe("bo", "/", 2) == ["start / at 2"]
+  expect hub.subscribe("cy", "+", 1) == ["start + at 1", "stop "]
+  expect hub.subscribe("di", "/#", 2) == ["start /# at 2", "stop /"]
+  expect hub.recipients("") == ["ann at 1", "cy at 1", "di at 2"]
+  expect hub.captures("cy", "") == ([""], []) and hub.captures("di", "") == ([], [])
+  expect hub.recipients("/") == ["bo at 2", "di at 2"]
+  expect hub.captures("di", "/") == ([], [""])
+  expect described(hub.index.unsubscribe_all("di")) == ["start / at 2", "stop /#"]
+}
+
+test "a leading $ isn't special" {
+  var hub = hub_of([("ann", "$SYS/load", 1)])
+  expect hub.subscribe("bo", "#", 1) == ["start # at 1", "stop $SYS/load"]
+  expect hub.recipients("$SYS/load") == ["ann at 1", "bo at 1"]
+  expect hub.captures("bo", "$SYS/load") == ([], ["$SYS", "load"])
+  expect hub.unsubscribe("bo", "#") == ["start $SYS/load at 1", "stop #"]
+}
+
+test "of two covers that cross, each releases only what it displaced" {
+  var hub = Hub {}
+  expect hub.subscribe("ann", "a/+", 0) == ["start a/+ at 0"]
+  expect hub.subscribe("ann", "+/b", 1) == ["start +/b at 1"]
+  expect hub.subscribe("bo", "a/b", 1) == []
+  expect hub.subscribe("cy", "a/c", 0) == []
+  expect hub.unsubscribe("ann", "+/b") == ["start a/b at 1", "stop +/b"]
+  expect hub.unsubscribe("ann", "a/+") == ["start a/c at 0", "stop a/+"]
+}
+
+test "a wildcard finds a pattern after a longer one with the same beginning has gone" {
+  var hub = hub_of([
+    ("ann", "x/k/1/long/tail", 0),
+    ("bo", "x/k/1", 0),
+    ("cy", "x/m/2", 0),
+    ("di", "x/n/2", 0),
+    ("ed", "y/k/1", 0),
+  ])
+  _ = hub.unsubscribe("ann", "x/k/1/long/tail")
+  expect hub.subscribe("fay", "x/+/1/#") == ["start x/+/1/# at 0", "stop x/k/1"]
+  expect hub.unsubscribe("fay", "x/+/1/#") == ["start x/k/1 at 0", "stop x/+/1/#"]
+}
