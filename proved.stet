@@ -1,5 +1,6 @@
 // Laws about the package. This file is only here for its proofs, and users can't import it.
-import ./cover { Change, Cover }
+import ./change { Change }
+import ./cover { Cover }
 import ./level { Level }
 import ./pattern { Pattern, is_as_wide, is_cover, is_match, written_parts }
 import ./topics { Recipient, TopicIndex }

@@ -11,6 +11,7 @@ must only panic explicitly
 must terminate
 
 import ./audience { Audience }
+import ./change
 import ./cover { Cover, covering_matches_the_same_topics }
 import ./filed { is_displaced }
 import ./level
@@ -21,7 +22,7 @@ pub type Pattern = pattern.Pattern
 pub type PatternError = pattern.PatternError
 pub type Segment = pattern.Segment
 pub type Level = level.Level
-pub type Change = cover.Change
+pub type Change = change.Change
 
 // S is whatever identifies a subscriber, such as an Int or a Text.
 pub type TopicIndex<S: Key + Copy + Owned> {
