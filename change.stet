@@ -1,7 +1,6 @@
 // What a hub is told after a call, so that it can keep its source up to date.
 
 import ./cover { Cover }  // Only for claims, which say what a change is the difference between.
-import ./filed { Filed }
 import ./level { Level }
 import ./pattern { Pattern }
 
@@ -27,23 +26,100 @@ pub fn Change.level_of(self, pattern: Pattern) -> Level {
   @nonzero_levels.get(pattern) else 0
 }
 
-internal fn Change.note_level(edit self, pattern: Pattern, level: Level) {
+// Notes that a pattern, which this change doesn't have yet, became a covering one.
+internal fn Change.note_appeared(edit self, pattern: Pattern, level: Level) {
+  @appeared.add(pattern)
   if level > 0 { @nonzero_levels[pattern] = level }
 }
 
-internal fn Change.note_levels(edit self, patterns: [Pattern], filed: Filed) {
-  claim identical(self, Change { ..old self, nonzero_levels: @nonzero_levels })
-  claim every pattern: Pattern {
-    @nonzero_levels.get(pattern)
-      == if patterns.has(pattern) and filed.level_of(pattern) > 0 {
-        filed.level_of(pattern)
-      } else {
-        (old @nonzero_levels).get(pattern)
-      }
+// Notes that a pattern, which this change doesn't have yet, stayed covering at a new level.
+internal fn Change.note_changed(edit self, pattern: Pattern, level: Level) {
+  @changed.add(pattern)
+  if level > 0 { @nonzero_levels[pattern] = level }
+}
+
+// Folds in the change that came next, which leaves the net change. Neither may have raised a level.
+internal fn Change.include(edit self, next: Change) {
+  claim every before: Set<Pattern>, between: Set<Pattern>, after: Set<Pattern> {
+    if (old self).is_between(before, between) and next.is_between(between, after) {
+      @is_between(before, after)
+    }
   }
 
-  for pattern in patterns { @note_level(pattern, filed.level_of(pattern)) }
+  claim every before: Cover, between: Cover, after: Cover {
+    if (old self).is_between(before.covering, between.covering)
+        and (old self).has_levels_between(before, between)
+        and next.is_between(between.covering, after.covering)
+        and next.has_levels_between(between, after)
+        and between.has_fallen_from(before)
+        and after.has_fallen_from(between) {
+      @has_levels_between(before, after)
+    }
+  }
+
+  @include_appeared(next.appeared)
+  @include_changed(next.changed)
+  @include_disappeared(next.disappeared)
+  @include_levels(next.nonzero_levels)
 }
+
+// A pattern that went did so because its level fell. So if it comes back, it has changed.
+fn Change.include_appeared(edit self, patterns: Set<Pattern>) {
+  claim every pattern: Pattern {
+    (comes, had_gone) = (patterns.has(pattern), (old @disappeared).has(pattern))
+    @appeared.has(pattern) == ((old @appeared).has(pattern) or (comes and not had_gone))
+      and @changed.has(pattern) == ((old @changed).has(pattern) or (comes and had_gone))
+      and @disappeared.has(pattern) == (had_gone and not comes)
+  }
+
+  for pattern in patterns {
+    if @disappeared.swap_remove(pattern) { @changed.add(pattern) } else { @appeared.add(pattern) }
+  }
+}
+
+// A pattern that came and then changed has still only appeared. Its earlier level is forgotten.
+fn Change.include_changed(edit self, patterns: Set<Pattern>) {
+  claim every pattern: Pattern {
+    (changes, had_come) = (patterns.has(pattern), @appeared.has(pattern))
+    @changed.has(pattern) == ((old @changed).has(pattern) or (changes and not had_come))
+      and @nonzero_levels.get(pattern)
+        == if changes { none } else { (old @nonzero_levels).get(pattern) }
+  }
+
+  for pattern in patterns {
+    if not @appeared.has(pattern) { @changed.add(pattern) }
+    @nonzero_levels.swap_remove(pattern)
+  }
+}
+
+// A pattern that came and went drops out, and one that changed and went has only disappeared.
+fn Change.include_disappeared(edit self, patterns: Set<Pattern>) {
+  claim every pattern: Pattern {
+    (goes, had_come) = (patterns.has(pattern), (old @appeared).has(pattern))
+    @appeared.has(pattern) == (had_come and not goes)
+      and @changed.has(pattern) == ((old @changed).has(pattern) and not goes)
+      and @disappeared.has(pattern) == ((old @disappeared).has(pattern) or (goes and not had_come))
+      and @nonzero_levels.get(pattern)
+        == if goes { none } else { (old @nonzero_levels).get(pattern) }
+  }
+
+  for pattern in patterns {
+    if not @appeared.swap_remove(pattern) { @disappeared.add(pattern) }
+    @changed.swap_remove(pattern)
+    @nonzero_levels.swap_remove(pattern)
+  }
+}
+
+// Records the new levels of the patterns that appeared or changed, once their old ones have gone.
+fn Change.include_levels(edit self, levels: Map<Pattern, Level>) {
+  claim every pattern: Pattern {
+    @nonzero_levels.get(pattern) == (levels.get(pattern) else (old @nonzero_levels).get(pattern))
+  }
+
+  for pattern, level in levels { @nonzero_levels[pattern] = level }
+}
+
+// The claims about a change are written in terms of these definitions.
 
 pub spec fn Change.has(self, pattern: Pattern) -> Bool {
   @appeared.has(pattern) or @changed.has(pattern) or @disappeared.has(pattern)
@@ -65,84 +141,4 @@ internal spec fn Change.has_levels_between(self, before: Cover, after: Cover) ->
     @changed.has(pattern) == (from is not none and to is not none and from != to)
       and @nonzero_levels.get(pattern) == if from != to and to != 0 { to } else { none }
   }
-}
-
-// Folds in the change that came next, where neither raised a level. A pattern that came and went
-// drops out. One that went did so because its level fell, so if it comes back, it has changed.
-internal fn Change.include(edit self, next: Change) {
-  claim every before: Set<Pattern>, between: Set<Pattern>, after: Set<Pattern> {
-    if (old self).is_between(before, between) and next.is_between(between, after) {
-      @is_between(before, after)
-    }
-  }
-
-  claim every before: Cover, between: Cover, after: Cover {
-    if (old self).is_between(before.covering, between.covering)
-        and (old self).has_levels_between(before, between)
-        and next.is_between(between.covering, after.covering)
-        and next.has_levels_between(between, after)
-        and between.has_fallen_from(before)
-        and after.has_fallen_from(between) {
-      @has_levels_between(before, after)
-    }
-  }
-
-  for pattern in next.appeared {
-    invariant every other: Pattern {
-      is_done = next.appeared.has(other) and not _rest.has(other)
-      @disappeared.has(other) == ((old @disappeared).has(other) and not is_done)
-        and @appeared.has(other)
-          == ((old @appeared).has(other) or (is_done and not (old @disappeared).has(other)))
-        and @changed.has(other)
-          == ((old @changed).has(other) or (is_done and (old @disappeared).has(other)))
-    }
-
-    if @disappeared.swap_remove(pattern) { @changed.add(pattern) } else { @appeared.add(pattern) }
-  }
-
-  spec midway = self
-  for pattern in next.disappeared {
-    invariant every other: Pattern {
-      is_done = next.disappeared.has(other) and not _rest.has(other)
-      @appeared.has(other) == (midway.appeared.has(other) and not is_done)
-        and @disappeared.has(other)
-          == (midway.disappeared.has(other) or (is_done and not midway.appeared.has(other)))
-    }
-
-    if not @appeared.swap_remove(pattern) { @disappeared.add(pattern) }
-  }
-
-  include_levels(edit @changed, edit @nonzero_levels, @appeared, next)
-}
-
-fn include_levels(
-  edit changed: Set<Pattern>,
-  edit levels: Map<Pattern, Level>,
-  appeared: Set<Pattern>,
-  next: Change,
-) {
-  claim every pattern: Pattern {
-    changed.has(pattern)
-      == (not next.disappeared.has(pattern)
-        and ((old changed).has(pattern)
-          or (next.changed.has(pattern) and not appeared.has(pattern))))
-  }
-
-  claim every pattern: Pattern {
-    is_replaced = next.changed.has(pattern) or next.disappeared.has(pattern)
-    kept = if is_replaced { none } else { (old levels).get(pattern) }
-    levels.get(pattern) == (next.nonzero_levels.get(pattern) else kept)
-  }
-
-  for pattern in next.changed {
-    if not appeared.has(pattern) { changed.add(pattern) }
-    levels.swap_remove(pattern)
-  }
-
-  for pattern in next.disappeared {
-    changed.swap_remove(pattern)
-    levels.swap_remove(pattern)
-  }
-
-  for pattern, level in next.nonzero_levels { levels[pattern] = level }
 }

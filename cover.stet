@@ -71,12 +71,11 @@ fn Cover.raise(edit self, pattern: Pattern, from: Level?, to: Level) -> Change {
   var change = Change {}
   if not @filed.displaces(pattern, to) {
     if from is not none and @covering.has(pattern) {
-      change.changed.add(pattern)
+      change.note_changed(pattern, to)
     } else {
-      change.appeared.add(pattern)
+      change.note_appeared(pattern, to)
     }
 
-    change.note_level(pattern, to)
     change.disappeared = Set.of(
       @filed.within(pattern).filter(
         narrow => @covering.has(narrow) and outranks(pattern, to, narrow, @filed.level_of(narrow))
@@ -108,15 +107,12 @@ fn Cover.lower(edit self, pattern: Pattern, from: Level, to: Level?) -> Change {
   var change = Change {}
   if @covering.has(pattern) {
     if to is some(level) and not @filed.displaces(pattern, level) {
-      change.changed.add(pattern)
-      change.note_level(pattern, level)
+      change.note_changed(pattern, level)
     } else {
       change.disappeared.add(pattern)
     }
 
-    released = released_by(@filed, pattern, from)
-    change.appeared = Set.of(released)
-    change.note_levels(released, @filed)
+    note_all_appeared(edit change, released_by(@filed, pattern, from), @filed)
   }
 
   apply(edit @covering, change)
@@ -136,6 +132,27 @@ fn released_by(filed: Filed, wide: Pattern, from: Level) -> List<Pattern> {
     level = filed.level_of(narrow)
     outranks(wide, from, narrow, level) and not filed.displaces(narrow, level)
   })
+}
+
+// Notes that these patterns appeared, each at the level that it's filed at.
+fn note_all_appeared(edit change: Change, patterns: [Pattern], filed: Filed) {
+  claim identical(change.changed, old change.changed)
+  claim identical(change.disappeared, old change.disappeared)
+  claim every pattern: Pattern {
+    change.appeared.has(pattern) == (patterns.has(pattern) or (old change.appeared).has(pattern))
+  }
+
+  claim every pattern: Pattern {
+    change.nonzero_levels.get(pattern)
+      == if patterns.has(pattern) and filed.level_of(pattern) > 0 {
+        filed.level_of(pattern)
+      } else {
+        (old change.nonzero_levels).get(pattern)
+      }
+  }
+
+  change.appeared.reserve(patterns.size)
+  for pattern in patterns { change.note_appeared(pattern, filed.level_of(pattern)) }
 }
 
 fn apply(edit covering: Set<Pattern>, change: Change) {
