@@ -5,7 +5,7 @@ part lemmas/cover
 
 import ./change { Change }
 import ./filed { Filed, is_displaced, outranks }
-import ./level { Level }
+import ./level { Level, rank }
 import ./pattern {
   Pattern, Segment, cover_is_an_order, covers_up_to, is_as_wide, is_cover, is_match,
 }
@@ -28,7 +28,7 @@ pub spec fn Cover.level_of(self, pattern: Pattern) -> Level? {
 // Whether no level has risen, and a pattern has only stopped covering if its own level fell.
 internal spec fn Cover.has_fallen_from(self, before: Cover) -> Bool {
   every pattern: Pattern {
-    (from, to) = (before.filed.get(pattern) else -1, @filed.get(pattern) else -1)
+    (from, to) = (rank(before.filed.get(pattern)), rank(@filed.get(pattern)))
     to < from or (to == from and (@covering.has(pattern) or not before.covering.has(pattern)))
   }
 }
@@ -39,7 +39,7 @@ pub fn Cover.new() -> Cover {
   Cover { filed: Filed.new(), covering: Set() }
 }
 
-// Moves a pattern from one level to another, where none means that it isn't filed.
+// Files a pattern, changes its level or removes it. A level of none means that it isn't filed.
 internal fn Cover.put(edit self, pattern: Pattern, from: Level?, to: Level?) -> Change {
   proved require @filed.get(pattern) == from
   claim every other: Pattern {
@@ -47,20 +47,23 @@ internal fn Cover.put(edit self, pattern: Pattern, from: Level?, to: Level?) -> 
   }
 
   claim result.is_between(old @covering, @covering) and result.has_levels_between(old self, self)
-  claim (to else -1) > (from else -1) or @has_fallen_from(old self)
+  claim rank(to) > rank(from) or @has_fallen_from(old self)
 
   // That search can visit the whole trie, so it's only for a pattern that the change reports.
   claim result.has(pattern) or Trie.patterns_covered_by never called
 
-  if to is some(level) and level > (from else -1) { return @raise(pattern, from, level) }
-  if from is some(level) and level > (to else -1) { return @lower(pattern, level, to) }
-  Change {}
+  match (from, to) {
+    (none, some(level)) => @raise(pattern, from, level)
+    (some(earlier), some(level)) if level > earlier => @raise(pattern, from, level)
+    (some(earlier), _) if to != earlier => @lower(pattern, earlier, to)
+    else => Change {}
+  }
 }
 
 // Files a pattern or raises its level. Unless it's covered, it takes the place of the covering
 // patterns that it now displaces.
 fn Cover.raise(edit self, pattern: Pattern, from: Level?, to: Level) -> Change {
-  proved require @filed.get(pattern) == from and to > (from else -1)
+  proved require @filed.get(pattern) == from and to > rank(from)
   claim every other: Pattern {
     @filed.get(other) == if other == pattern { to } else { (old @filed).get(other) }
   }
@@ -92,7 +95,7 @@ fn Cover.raise(edit self, pattern: Pattern, from: Level?, to: Level) -> Change {
 // Removes a pattern or lowers its level. If it was a covering one, those that only it displaced
 // take its place, or join it.
 fn Cover.lower(edit self, pattern: Pattern, from: Level, to: Level?) -> Change {
-  proved require @filed.get(pattern) == from and from > (to else -1)
+  proved require @filed.get(pattern) == from and from > rank(to)
   claim every other: Pattern {
     @filed.get(other) == if other == pattern { to } else { (old @filed).get(other) }
   }

@@ -102,15 +102,15 @@ test "each change of level is the difference in the model's covering patterns" (
   expect model.topic_levels(model.covering_levels(filed)) == model.topic_levels(filed)
 }
 
-test "every move of one pattern agrees with the model, wherever the twins and two others stand" {
+test "each change of one level agrees with the model, wherever the twins and two others stand" {
   texts: List<Text> = ["#", "+/#", "a/#", "a"]
   levels: List<Level?> = [none, 0, 1, 2]
   var cover = Cover.new(), filed = model.Levels()
   for text in texts { expect_put(edit cover, edit filed, text, levels[each(0..4)]) }
   for text in texts {
     for to in levels {
-      var moved = copy cover, moved_model = copy filed
-      expect_put(edit moved, edit moved_model, text, to)
+      var changed = copy cover, changed_model = copy filed
+      expect_put(edit changed, edit changed_model, text, to)
     }
   }
 }

@@ -27,7 +27,7 @@ pub fn Filed.level_of(self, pattern: Pattern) -> Level {
   @nonzero_levels.get(pattern) else 0
 }
 
-// Moves a pattern from one level to another, where none means that it isn't filed.
+// Files a pattern, changes its level or removes it. A level of none means that it isn't filed.
 internal fn Filed.put(edit self, pattern: Pattern, from: Level?, to: Level?) {
   proved require @get(pattern) == from
   claim every other: Pattern {

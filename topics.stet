@@ -14,7 +14,7 @@ import ./audience { Audience }
 import ./change
 import ./cover { Cover, covering_matches_the_same_topics }
 import ./filed { is_displaced }
-import ./level
+import ./level { rank }
 import ./multimap { MultiMap }
 import ./pattern { is_cover, is_match, is_more_specific, no_cover_comes_first }
 
@@ -286,7 +286,7 @@ pub spec fn TopicIndex.level_after_move(self, s: S, p: Pattern, from: S, to: S) 
   }
 
   (moved, own) = (@level_of(from, p), @level_of(to, p))
-  if (moved else -1) > (own else -1) { moved } else { own }
+  if rank(moved) > rank(own) { moved } else { own }
 }
 
 // Whether a subscriber has a pattern that matches a topic, at this level or a higher one.

@@ -24,7 +24,7 @@ proof fn displacing_is_an_order() {
 }
 
 proof fn after_raising(before: Filed, after: Filed, raised: Pattern, to: Level) {
-  require to > (before.get(raised) else -1)
+  require to > rank(before.get(raised))
   require every other: Pattern {
     after.get(other) == if other == raised { to } else { before.get(other) }
   }
@@ -46,7 +46,7 @@ proof fn after_raising(before: Filed, after: Filed, raised: Pattern, to: Level) 
 }
 
 proof fn after_lowering(before: Filed, after: Filed, lowered: Pattern, from: Level) {
-  require before.get(lowered) == from and from > (after.get(lowered) else -1)
+  require before.get(lowered) == from and from > rank(after.get(lowered))
   require every other: Pattern { other == lowered or after.get(other) == before.get(other) }
 
   claim is_uncovered(before, lowered) or not is_uncovered(after, lowered)
@@ -66,7 +66,7 @@ proof fn after_lowering(before: Filed, after: Filed, lowered: Pattern, from: Lev
 // Whether a covering pattern matches all of this one's topics, at this level or above.
 spec fn Cover.serves(self, pattern: Pattern, level: Level) -> Bool {
   any wide in @covering {
-    is_as_wide(wide, pattern) and (@filed.get(wide) else -1) >= level
+    is_as_wide(wide, pattern) and rank(@filed.get(wide)) >= level
   }
 }
 
@@ -122,16 +122,16 @@ proof fn wider_weighs_less(wide: [Segment], narrow: [Segment], count: Int, narro
 pub proof fn covering_matches_the_same_topics(cover: Cover, topic: [[u8]], level: Level) {
   require topic.size > 0
   claim (any wide in cover.covering {
-    is_match(wide, topic) and (cover.filed.get(wide) else -1) >= level
+    is_match(wide, topic) and rank(cover.filed.get(wide)) >= level
   })
     == any pattern: Pattern {
-      is_match(pattern, topic) and (cover.filed.get(pattern) else -1) >= level
+      is_match(pattern, topic) and rank(cover.filed.get(pattern)) >= level
     }
 
   prove every pattern: Pattern, wanted: Level {
     if cover.filed.get(pattern) == wanted and is_match(pattern, topic) {
       any wide in cover.covering {
-        is_match(wide, topic) and (cover.filed.get(wide) else -1) >= wanted
+        is_match(wide, topic) and rank(cover.filed.get(wide)) >= wanted
       }
     }
   } by {
