@@ -10,13 +10,17 @@ pub module
 must only panic explicitly
 must terminate
 
+part lookup
+
 import ./audience { Audience }
 import ./change
 import ./cover { Cover, covering_matches_the_same_topics }
 import ./filed { is_displaced }
 import ./level { rank }
 import ./multimap { MultiMap }
-import ./pattern { is_cover, is_match, is_more_specific, no_cover_comes_first }
+import ./pattern {
+  is_cover, is_match, is_more_specific, is_most_specific_first, no_cover_comes_first,
+}
 
 pub type Pattern = pattern.Pattern
 pub type PatternError = pattern.PatternError
@@ -47,9 +51,7 @@ pub data Recipient<S: Owned> {
   level: Level = 0,  // The highest among its own subscriptions that matched.
 }
 
-// What a lookup has found for one subscriber so far.
-type Delivery { matches: List<Frozen<Match>> = [], level: Level = 0 }
-
+// One pattern that matched a topic, and the segments that its wildcards stood for.
 pub data Match {
   pattern: Pattern,
   captures: List<Text>,   // The segment that each `+` matched.
@@ -123,26 +125,6 @@ pub fn TopicIndex.covering_levels(self) -> Map<Pattern, Level> {
   var levels = Map<Pattern, Level>()
   for pattern in @cover.covering { levels[pattern] = @cover.filed.level_of(pattern) }
   levels
-}
-
-// The highest level among a pattern's subscribers, or none if it has none.
-pub spec fn TopicIndex.filed_level(self, pattern: Pattern) -> Level? {
-  claim every s: S {
-    if @level_of(s, pattern) is some(wanted) { result is some(highest) and wanted <= highest }
-  }
-
-  claim result is none or any s: S { @level_of(s, pattern) == result }
-
-  prove if @audiences.get(pattern) is some(audience) {
-    any s, level in audience.levels { @level_of(s, pattern) == level and level == audience.level() }
-  }
-
-  @cover.filed.get(pattern)
-}
-
-// Whether anyone is subscribed to a pattern.
-pub spec fn TopicIndex.is_filed(self, pattern: Pattern) -> Bool {
-  any subscriber: S { @is_subscribed(subscriber, pattern) }
 }
 
 // Files a subscriber under a pattern. Doing that again replaces the subscription's level.
@@ -260,42 +242,6 @@ pub fn TopicIndex.move_subscriptions(edit self, from: S, to: S) -> Int {
   patterns.size
 }
 
-fn TopicIndex.move_one(edit self, pattern: Pattern, from: S, to: S) {
-  proved require @is_subscribed(from, pattern) and from != to
-  claim every s: S, p: Pattern {
-    @level_of(s, p)
-      == if p == pattern {
-        (old self).level_after_move(s, p, from, to)
-      } else {
-        (old self).level_of(s, p)
-      }
-  }
-
-  claim identical(@cover, old @cover)
-
-  edit audience = @audiences.get(pattern) else panic("a subscriber's pattern has an audience")
-  audience.move(from, to)
-  @patterns.remove(from, pattern)
-  @patterns.add(to, pattern)
-}
-
-// The level that a subscription has once one id's have moved to another, or none if it's not there.
-pub spec fn TopicIndex.level_after_move(self, s: S, p: Pattern, from: S, to: S) -> Level? {
-  if s != to {
-    return if s == from { none } else { @level_of(s, p) }
-  }
-
-  (moved, own) = (@level_of(from, p), @level_of(to, p))
-  if rank(moved) > rank(own) { moved } else { own }
-}
-
-// Whether a subscriber has a pattern that matches a topic, at this level or a higher one.
-pub spec fn TopicIndex.wants(self, subscriber: S, topic: Str, level: Level) -> Bool {
-  any p: Pattern {
-    is_match(p, topic.parts('/')) and @level_of(subscriber, p) is some(wanted) and wanted >= level
-  }
-}
-
 // Returns each subscriber that has a pattern that matches the topic, once.
 pub fn TopicIndex.lookup(self, topic: Str) -> List<Recipient<S>> {
   // Everyone who's interested is returned, with all of their patterns that match and no others.
@@ -344,118 +290,65 @@ pub fn TopicIndex.lookup(self, topic: Str) -> List<Recipient<S>> {
 
   claim never panics
 
-  segments = topic.split('/').list()
   patterns = @cover.filed.trie.patterns_covering(Pattern.of_topic(topic))
-  var deliveries = Map<S, Delivery>()
-  for at, pattern in patterns {
-    invariant every _, delivery in deliveries { are_from(delivery.matches, topic.parts('/')) }
-    invariant every s: S, p: Pattern {
-      is_listed(deliveries, s, p) == (@is_subscribed(s, p) and patterns[..at].has(p))
-    }
-
-    invariant every _, delivery in deliveries { are_in_order(delivery.matches) }
-    invariant every s, delivery in deliveries { @is_highest(delivery.level, s, patterns[..at]) }
-
-    prove patterns.has(pattern)
-    prove every earlier in patterns[..at] { is_more_specific(earlier, pattern) }
-    audience = @audiences.get(pattern) else panic("a filed pattern has an audience")
-    hand_out(edit deliveries, audience.levels, Frozen.of(Match.of(pattern, segments)))
-  }
-
-  into_recipients(deliveries)
+  into_recipients(@deliveries_for(patterns, topic))
 }
 
-fn hand_out<S: Key + Copy + Owned>(
-  edit deliveries: Map<S, Delivery>,
-  levels: Map<S, Level>,
-  found: Frozen<Match>,
-) {
+// Moves one subscription to another id.
+fn TopicIndex.move_one(edit self, pattern: Pattern, from: S, to: S) {
+  proved require @is_subscribed(from, pattern) and from != to
+  claim every s: S, p: Pattern {
+    @level_of(s, p)
+      == if p == pattern {
+        (old self).level_after_move(s, p, from, to)
+      } else {
+        (old self).level_of(s, p)
+      }
+  }
+
+  claim identical(@cover, old @cover)
+
+  edit audience = @audiences.get(pattern) else panic("a subscriber's pattern has an audience")
+  audience.move(from, to)
+  @patterns.remove(from, pattern)
+  @patterns.add(to, pattern)
+}
+
+// A hub's own claims can use these definitions, which are never compiled.
+
+// The highest level among a pattern's subscribers, or none if it has none.
+pub spec fn TopicIndex.filed_level(self, pattern: Pattern) -> Level? {
   claim every s: S {
-    if levels.get(s) is some(wanted) {
-      earlier = (old deliveries).get(s) else Delivery {}
-      deliveries.get(s) is some(delivery)
-        and delivery.matches == earlier.matches + [found]
-        and delivery.level == max(earlier.level, wanted)
-    } else {
-      deliveries.get(s) == (old deliveries).get(s)
-    }
+    if @level_of(s, pattern) is some(wanted) { result is some(highest) and wanted <= highest }
   }
 
-  for subscriber, wanted in levels {
-    edit delivery = deliveries.get_or_insert(subscriber, Delivery {})
-    delivery.matches.push(found)
-    delivery.level = max(delivery.level, wanted)
-  }
-}
+  claim result is none or any s: S { @level_of(s, pattern) == result }
 
-// Moves the lists, where `map` would copy each one.
-fn into_recipients<S: Key + Copy + Owned>(take deliveries: Map<S, Delivery>) -> List<Recipient<S>> {
-  claim result == (old deliveries).entry_list().map(entry => Recipient {
-    subscriber: entry.key,
-    matches: entry.value.matches,
-    level: entry.value.level,
-  })
-
-  var recipients = List<Recipient<S>>()
-  for (subscriber, Delivery { matches, level }) in take deliveries.into_list() {
-    recipients.push(Recipient { subscriber, matches, level })
+  prove if @audiences.get(pattern) is some(audience) {
+    any s, level in audience.levels { @level_of(s, pattern) == level and level == audience.level() }
   }
 
-  recipients
+  @cover.filed.get(pattern)
 }
 
-fn Match.of(pattern: Pattern, topic: [Str]) -> Match {
-  proved require pattern.stem.size <= topic.size
-  claim result.pattern == pattern and result.is_from(topic)
+// Whether anyone is subscribed to a pattern.
+pub spec fn TopicIndex.is_filed(self, pattern: Pattern) -> Bool {
+  any subscriber: S { @is_subscribed(subscriber, pattern) }
+}
 
-  var captures = List<Text>()
-  for at, segment in pattern.stem.value {
-    invariant captures == wildcard_positions(pattern, at).map(position => topic[position])
-
-    if segment is :wildcard { captures.push(topic[at]) }
+// The level that a subscription has once one id's have moved to another, or none if it's not there.
+pub spec fn TopicIndex.level_after_move(self, s: S, p: Pattern, from: S, to: S) -> Level? {
+  if s != to {
+    return if s == from { none } else { @level_of(s, p) }
   }
 
-  Match { pattern, captures, remainder: topic[pattern.stem.size..].map(segment => Text(segment)) }
+  (moved, own) = (@level_of(from, p), @level_of(to, p))
+  if rank(moved) > rank(own) { moved } else { own }
 }
 
-// Whether a match holds the segments of this topic that its wildcards stand for.
-pub spec fn Match.is_from(self, topic: [[u8]]) -> Bool {
-  @pattern.stem.size <= topic.size
-    and @captures
-      == wildcard_positions(@pattern, @pattern.stem.size).map(position => topic[position])
-    and @remainder == topic[@pattern.stem.size..]
-}
-
-spec fn wildcard_positions(pattern: Pattern, count: Int) -> [Int] {
-  range_list(0, count).filter(at => pattern.stem.get(at) is some(:wildcard))
-}
-
-spec fn are_from(matches: [Frozen<Match>], topic: [[u8]]) -> Bool {
-  matches.size > 0 and every found in matches { found.value.is_from(topic) }
-}
-
-spec fn are_in_order(matches: [Frozen<Match>]) -> Bool {
-  every j in 0..matches.size {
-    every i in 0..j { is_more_specific(matches[i].pattern, matches[j].pattern) }
+// Whether a subscriber has a pattern that matches a topic, at this level or a higher one.
+pub spec fn TopicIndex.wants(self, subscriber: S, topic: Str, level: Level) -> Bool {
+  any p: Pattern {
+    is_match(p, topic.parts('/')) and @level_of(subscriber, p) is some(wanted) and wanted >= level
   }
-}
-
-spec fn has_pattern(matches: [Frozen<Match>], pattern: Pattern) -> Bool {
-  any found in matches { found.pattern == pattern }
-}
-
-spec fn is_listed<S: Key + Copy + Owned>(
-  deliveries: Map<S, Delivery>,
-  subscriber: S,
-  pattern: Pattern,
-) -> Bool {
-  deliveries.get(subscriber) is some(delivery) and has_pattern(delivery.matches, pattern)
-}
-
-// Whether this is the highest level at which a subscriber has any of these patterns.
-spec fn TopicIndex.is_highest(self, level: Level, subscriber: S, patterns: [Pattern]) -> Bool {
-  (any pattern in patterns { @level_of(subscriber, pattern) == level })
-    and every pattern in patterns {
-      if @level_of(subscriber, pattern) is some(wanted) { wanted <= level }
-    }
 }
