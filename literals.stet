@@ -54,7 +54,7 @@ pub fn LiteralIndex.shortcuts(self, stem: [Segment]) -> List<Shortcut?> {
     if stem[depth] is :wildcard {
       shortcuts[depth] = rarest
     } else {
-      count = @count_at(Place { depth, segment: stem[depth] })
+      count = @nodes.count_of(Place { depth, segment: stem[depth] })
       if rarest is some(later) and later.count <= count { continue }
       rarest = Shortcut { depth, count }
     }
@@ -72,12 +72,9 @@ pub spec fn is_ahead(shortcut: Shortcut?, stem: [Segment], at: Int) -> Bool {
   }
 }
 
-fn LiteralIndex.count_at(self, place: Place) -> Size {
-  if @nodes.groups.get(place) is some(group) { group.values.size } else { 0 }
-}
-
+// Returns the nodes that the literal at this place leads to.
 pub fn LiteralIndex.listed_at(self, place: Place) -> List<V> {
   claim every value: V { result.has(value) == @has(place, value) }
 
-  if @nodes.groups.get(place) is some(group) { group.values.keys() } else { [] }
+  @nodes.values_of(place)
 }

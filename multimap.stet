@@ -2,20 +2,27 @@
 
 import ./peak { Peak }
 
-pub type MultiMap<K: Key + Copy + Owned, V: Key + Copy + Owned> {
-  pub readonly groups: Map<K, Group<V>>,
-}
+pub type MultiMap<K: Key + Copy + Owned, V: Key + Copy + Owned> { groups: Map<K, Group<V>> }
   claim every _, group in @groups { not group.values.is_empty() }
 
-pub type Group<V: Key + Copy + Owned> {
-  pub readonly values: Set<V> = Set(),
-  peak: Peak = Peak.new(),
-}
+type Group<V: Key + Copy + Owned> { values: Set<V> = Set(), peak: Peak = Peak.new() }
 
 pub fn MultiMap.new() -> MultiMap<K, V> { MultiMap { groups: Map() } }
 
 pub fn MultiMap.has(self, key: K, value: V) -> Bool {
   @groups.get(key) is some(group) and group.values.has(value)
+}
+
+// Returns a key's values, each once.
+pub fn MultiMap.values_of(self, key: K) -> List<V> {
+  claim every value: V { result.has(value) == @has(key, value) }
+  claim result.all_distinct(value => value)
+
+  if @groups.get(key) is some(group) { group.values.keys() } else { [] }
+}
+
+pub fn MultiMap.count_of(self, key: K) -> Size {
+  if @groups.get(key) is some(group) { group.values.size } else { 0 }
 }
 
 pub fn MultiMap.add(edit self, key: K, value: V) {

@@ -79,7 +79,7 @@ pub fn TopicIndex.patterns_of(self, subscriber: S) -> List<Pattern> {
   claim every pattern: Pattern { result.has(pattern) == @is_subscribed(subscriber, pattern) }
   claim result.all_distinct(pattern => pattern)
 
-  if @patterns.groups.get(subscriber) is some(group) { group.values.keys() } else { [] }
+  @patterns.values_of(subscriber)
 }
 
 // Returns the patterns that no other single pattern covers at as high a level.

@@ -1,4 +1,5 @@
 import ./model
+import ./multimap { keys_of }
 
 fn index_of(subscriptions: [(Text, Text)]) -> TopicIndex<Text> {
   var index = TopicIndex<Text>.new()
@@ -100,13 +101,13 @@ test "nothing is kept for subscribers that have left" {
   var index = index_of([("ann", "a/#"), ("ann", "b"), ("bo", "b")])
   _ = index.unsubscribe_all("ann")
   _ = index.unsubscribe("bo", Pattern.parse("b"))
-  expect index.audiences.is_empty() and index.patterns.groups.is_empty()
+  expect index.audiences.is_empty() and keys_of(index.patterns).is_empty()
 }
 
 test "a move keeps nothing for the old id, or for a new one that gets nothing" {
   var index = index_of([("ann", "a/#"), ("ann", "b")])
   expect index.move_subscriptions("ann", "bo") == 2 and index.move_subscriptions("ann", "cy") == 0
-  expect index.patterns.groups.keys() == ["bo"]
+  expect keys_of(index.patterns) == ["bo"]
 }
 
 test "a pattern and a topic can have any number of segments" {
