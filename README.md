@@ -193,6 +193,6 @@ A hub may say `must terminate` and `must only panic explicitly`. A file that cal
 - **That a caller can only make a pattern with `parse`,** which the proof of printing relies on.
   test/forged_pattern.sh checks that the compiler refuses the other ways.
 
-The tests also compare the index with a plain model (model.tests) on generated changes. Some use a
+The tests also compare the index with a plain model (tests/model.tests) on generated changes. Some use a
 small world, in which every topic is tried. Those in tests/large_world.tests use any literals, and
 stems of dozens of segments.

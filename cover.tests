@@ -1,4 +1,4 @@
-import ./model
+import ./tests/model
 
 // These are for the tests in which every level is 0.
 fn Cover.add(edit self, pattern: Pattern) -> Change {

@@ -1,4 +1,4 @@
-import ./model
+import ./tests/model
 
 test "a pattern is displaced by a cover at its level or above, and # by a higher +/#" {
   (wide_level, narrow_level): (Level, Level) = (each(0, 1, 2), each(0, 1, 2))

@@ -1,4 +1,4 @@
-import ./model
+import ./tests/model
 
 test "a pattern has literals, wildcards and perhaps a remainder" {
   pattern = Pattern.parse("plant/+/boiler/#")

@@ -1,12 +1,11 @@
-import ./model
+import ./tests/helpers { texts_of }
+import ./tests/model
 
 fn trie_of(texts: [Text]) -> Trie {
   var trie = Trie.new()
   for text in texts { trie.add(Pattern.parse(text)) }
   trie
 }
-
-fn texts_of(patterns: [Pattern]) -> List<Text> { patterns.map(pattern => pattern.text()) }
 
 test "the most specific pattern comes first, whatever order they were added in" {
   order: List<Text> = ["a/b", "a/+", "+/b", "+/+", "a/b/#", "a/+/#", "+/b/#", "a/#", "+/#", "#"]

@@ -13,6 +13,8 @@ pub fn hub_of(subscriptions: [(Text, Text, Level)]) -> Hub {
   hub
 }
 
+pub fn texts_of(patterns: [Pattern]) -> List<Text> { patterns.map(pattern => pattern.text()) }
+
 // Describes a change, in the order that a hub acts on it.
 pub fn described(change: Change) -> List<Text> {
   change.appeared.map(pattern => "start {pattern} at {change.level_of(pattern)}").sorted()

@@ -1,72 +1,58 @@
 // Compares the index with the model on what its small world lacks: any literals, long stems, and
-// nodes with many children. These tests see only what a caller would.
+// nodes with many children.
 
 import random
-import topics { Change, Level, Pattern, TopicIndex }
-import ../model
+import topics { Level, Pattern, TopicIndex }
+import ./helpers { texts_of }
+import ./model
+import ./source { Source }
 
-// The index, what the model says is filed, and what a source that follows the changes was sent.
-type Hub {
+// An index on trial, what the model says is filed in it, and a source that follows its changes.
+type Trial {
   index: TopicIndex<Int> = TopicIndex.new(),
   filed: Map<(Int, Text), Level> = Map(),
-  upstream: model.Levels = Map(),
+  source: Source = Source {},
 }
 
-fn Hub.subscribe(edit self, subscriber: Int, text: Text, level: Level = 0) {
+fn Trial.subscribe(edit self, subscriber: Int, text: Text, level: Level = 0) {
   @filed[(subscriber, text)] = level
-  @forward(@index.subscribe(subscriber, Pattern.parse(text), level))
+  @source.follow(@index.subscribe(subscriber, Pattern.parse(text), level))
 }
 
-fn Hub.unsubscribe(edit self, subscriber: Int, text: Text) {
+fn Trial.unsubscribe(edit self, subscriber: Int, text: Text) {
   @filed.swap_remove((subscriber, text))
-  @forward(@index.unsubscribe(subscriber, Pattern.parse(text)))
+  @source.follow(@index.unsubscribe(subscriber, Pattern.parse(text)))
 }
 
-fn Hub.leave(edit self, subscriber: Int) {
+fn Trial.leave(edit self, subscriber: Int) {
   @filed.retain(((other, _), _) => other != subscriber)
-  @forward(@index.unsubscribe_all(subscriber))
+  @source.follow(@index.unsubscribe_all(subscriber))
 }
 
-fn Hub.move(edit self, from: Int, to: Int) {
+fn Trial.move(edit self, from: Int, to: Int) {
   expect @index.move_subscriptions(from, to) == model.move(edit @filed, from, to)
 }
 
-fn Hub.forward(edit self, change: Change) {
-  expect not change.appeared.has_any(change.disappeared)
-  expect not change.changed.has_any(change.appeared.union(change.disappeared))
-  for pattern in change.appeared {
-    expect @upstream.put("{pattern}", change.level_of(pattern)) is none
-  }
-
-  for pattern in change.changed {
-    level = change.level_of(pattern)
-    expect @upstream.put("{pattern}", level) is some(earlier) and earlier != level
-  }
-
-  for pattern in change.disappeared { expect @upstream.swap_remove("{pattern}") is not none }
-}
-
-fn Hub.texts_of(self, subscriber: Int) -> List<Text> {
+fn Trial.filed_by(self, subscriber: Int) -> List<Text> {
   @filed.keys().filter(((other, _)) => other == subscriber).map(((_, text)) => text)
 }
 
-fn Hub.expect_filed(self) {
+fn Trial.expect_filed(self) {
   levels = model.highest(@filed.map(((_, text), level) => (copy text, Int(level))))
-  expect @upstream == model.covering_any_size(levels)
-  expect Set.of(@upstream.keys()) == Set.of(@index.covering().map(pattern => pattern.text()))
+  expect @source.levels == model.covering_any_size(levels)
+  expect Set.of(@source.levels.keys()) == Set.of(texts_of(@index.covering().keys()))
   for subscriber in 0..subscriber_count {
-    expect @index.patterns_of(subscriber).map(pattern => pattern.text()).sorted()
-      == @texts_of(subscriber).sorted()
+    expect texts_of(@index.patterns_of(subscriber)).sorted() == @filed_by(subscriber).sorted()
   }
 }
 
 // A subscriber, a pattern, and what its `+`s and its `#` stood for.
 type Delivery = (Int, Text, (List<Text>, List<Text>))
 
-fn Hub.expect_lookup(self, topic: Str) {
+fn Trial.expect_lookup(self, topic: Str) {
   var expected = List<Delivery>(), interested = List<(Int, Level)>()
   for subscriber in 0..subscriber_count {
-    matching = @texts_of(subscriber).filter(text => model.matches(text, topic))
+    matching = @filed_by(subscriber).filter(text => model.matches(text, topic))
     if matching.map(text => @filed[(subscriber, text)]).max() is some(level) {
       interested.push((subscriber, level))
     }
@@ -83,7 +69,7 @@ fn Hub.expect_lookup(self, topic: Str) {
       found => (recipient.subscriber, found.pattern.text(), (found.captures, found.remainder))
     )
   )
-  expect @upstream.filter((text, _) => model.matches(text, topic)).values().max()
+  expect @source.levels.filter((text, _) => model.matches(text, topic)).values().max()
     == interested.map(((_, level)) => Int(level)).max()
 }
 
@@ -144,7 +130,12 @@ fn topic_of(pattern: Str, literals: [Text], edit rng: random.Rng) -> Text {
 }
 
 // Makes one change, and returns the pattern that it was about.
-fn Hub.change_at_random(edit self, literals: [Text], highest: Level, edit rng: random.Rng) -> Text {
+fn Trial.change_at_random(
+  edit self,
+  literals: [Text],
+  highest: Level,
+  edit rng: random.Rng,
+) -> Text {
   fresh = List.filled_by(1 + rng.below(12), _ => segment(literals, edit rng)).join("/")
   (owner, known) = copy (rng.choice(@filed.keys() + [(0, fresh)]) else panic("there's a fresh one"))
   subscriber = rng.below(subscriber_count)
@@ -174,7 +165,7 @@ test "long patterns of any literals agree with the model after each change" (
   texts: List<Text>,
   highest: Level,
 ) {
-  var hub = Hub {}, rng = random.new(seed)
+  var trial = Trial {}, rng = random.new(seed)
   generated =
     texts.first_items(8).map(text => text.replace("/", "").replace("+", "").replace("#", ""))
 
@@ -182,34 +173,34 @@ test "long patterns of any literals agree with the model after each change" (
   start = rng.below(lookalikes.size - 2)
   literals = lookalikes[start..start + 3] + generated
   for _ in 0..30 {
-    pattern = hub.change_at_random(literals, highest, edit rng)
-    hub.expect_filed()
-    hub.expect_lookup(topic_of(pattern, literals, edit rng))
-    hub.expect_lookup(topic_of(relative_of(pattern, literals, edit rng), literals, edit rng))
+    pattern = trial.change_at_random(literals, highest, edit rng)
+    trial.expect_filed()
+    trial.expect_lookup(topic_of(pattern, literals, edit rng))
+    trial.expect_lookup(topic_of(relative_of(pattern, literals, edit rng), literals, edit rng))
   }
 
-  for subscriber in 0..subscriber_count { hub.leave(subscriber) }
-  expect hub.upstream.is_empty()
+  for subscriber in 0..subscriber_count { trial.leave(subscriber) }
+  expect trial.source.levels.is_empty()
 }
 
 test "literals that look alike are kept apart, at any depth" {
   prefix = "a/".repeat(each(0, 3, 70))
-  var hub = Hub {}
-  for at, literal in lookalikes { hub.subscribe(at % subscriber_count, "{prefix}{literal}") }
-  hub.expect_filed()
-  for literal in lookalikes { hub.expect_lookup("{prefix}{literal}") }
+  var trial = Trial {}
+  for at, literal in lookalikes { trial.subscribe(at % subscriber_count, "{prefix}{literal}") }
+  trial.expect_filed()
+  for literal in lookalikes { trial.expect_lookup("{prefix}{literal}") }
 }
 
 test "a wildcard covers and uncovers hundreds of siblings" {
   set_time_limit(120s)
-  var hub = Hub {}
-  for n in 0..300 { hub.subscribe(n % 3, "hq/{n}/{lookalikes[n % 3]}") }
+  var trial = Trial {}
+  for n in 0..300 { trial.subscribe(n % 3, "hq/{n}/{lookalikes[n % 3]}") }
 
   wide: Text = each("hq/+/a", "+/+/+", "hq/#")
-  hub.subscribe(3, wide)
-  hub.expect_filed()
-  hub.leave(1)
-  hub.unsubscribe(3, wide)
-  hub.expect_filed()
-  for n in 0..300 by 13 { hub.expect_lookup("hq/{n}/{lookalikes[n % 3]}") }
+  trial.subscribe(3, wide)
+  trial.expect_filed()
+  trial.leave(1)
+  trial.unsubscribe(3, wide)
+  trial.expect_filed()
+  for n in 0..300 by 13 { trial.expect_lookup("hq/{n}/{lookalikes[n % 3]}") }
 }
