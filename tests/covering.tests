@@ -45,3 +45,15 @@ test "a wildcard finds a pattern after a longer one with the same beginning has 
   expect hub.subscribe("fay", "x/+/1/#") == ["start x/+/1/# at 0", "stop x/k/1"]
   expect hub.unsubscribe("fay", "x/+/1/#") == ["start x/k/1 at 0", "stop x/+/1/#"]
 }
+
+test "a tile with a remainder finds what it covers among the cars" {
+  var hub = Hub {}
+  expect hub.subscribe("ann", "cars/v1/3/0", 2) == ["start cars/v1/3/0 at 2"]
+  expect hub.subscribe("bo", "cars/v2/3/0/x", 1) == ["start cars/v2/3/0/x at 1"]
+  expect hub.subscribe("cy", "cars/+/3/0", 0) == ["start cars/+/3/0 at 0"]
+  expect hub.subscribe("di", "cars/v3/#", 0) == ["start cars/v3/# at 0"]
+  expect hub.subscribe("ed", "cars/+/3/0/#", 1)
+    == ["start cars/+/3/0/# at 1", "stop cars/+/3/0", "stop cars/v2/3/0/x"]
+  expect hub.unsubscribe("ed", "cars/+/3/0/#")
+    == ["start cars/+/3/0 at 0", "start cars/v2/3/0/x at 1", "stop cars/+/3/0/#"]
+}

@@ -41,8 +41,17 @@ pub fn Hub.covering(self) -> List<Text> {
   @index.covering_levels().map((pattern, level) => "{pattern} at {level}").sorted()
 }
 
+pub fn Hub.patterns_of(self, name: Text) -> List<Text> {
+  texts_of(@index.patterns_of(name)).sorted()
+}
+
 pub fn Hub.recipients(self, topic: Str) -> List<Text> {
   @index.lookup(topic).map(recipient => "{recipient.subscriber} at {recipient.level}").sorted()
+}
+
+// Returns each recipient's patterns that matched, in order.
+pub fn Hub.matches(self, topic: Str) -> List<List<Text>> {
+  @index.lookup(topic).map(recipient => recipient.matches.map(found => found.pattern.text()))
 }
 
 // Returns what the `+`s and the `#` stood for in a recipient's most specific match.

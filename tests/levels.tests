@@ -1,7 +1,30 @@
-// Worked examples of delivery levels. These tests see only what a caller would.
+// Worked examples of delivery levels.
 
 import topics { Change, Level, Pattern }
 import ./helpers { Hub, described, hub_of }
+
+test "subscribing again replaces that subscription's level, and no other" {
+  var hub = hub_of([("ann", "a/+", 0), ("ann", "b", 0)])
+  pattern = Pattern.parse("a/+")
+  expect hub.index.level_of("ann", pattern) == 0 and hub.index.level_of("bo", pattern) is none
+
+  _ = hub.index.subscribe("bo", pattern, 1)
+  _ = hub.index.subscribe("ann", pattern, each(0, 1, 2))
+  level: Level = each(0, 1, 2)
+  _ = hub.index.subscribe("ann", pattern, level)
+  expect hub.index.level_of("ann", pattern) == level
+  expect hub.index.level_of("bo", pattern) == 1
+    and hub.index.level_of("ann", Pattern.parse("b")) == 0
+
+  _ = hub.index.subscribe("ann", pattern)
+  expect hub.index.level_of("ann", pattern) == 0
+  _ = hub.index.unsubscribe("bo", pattern)
+  expect hub.index.level_of("bo", pattern) is none
+}
+
+test "only 0, 1 and 2 are levels" {
+  expect [-1, 0, 1, 2, 3].map(number => Level.of(number)) == [none, 0, 1, 2, none]
+}
 
 test "a narrow pattern stays beside a weaker wide one" {
   var hub = Hub {}
@@ -89,16 +112,4 @@ test "a change without levels equals one that's built from its two sets" {
   expect hub.index.subscribe("bo", Pattern.parse("a/#"))
     == Change { appeared: wide, disappeared: narrow }
   expect hub.index.unsubscribe_all("bo") == Change { appeared: narrow, disappeared: wide }
-}
-
-test "a tile with a remainder finds what it covers among the cars" {
-  var hub = Hub {}
-  expect hub.subscribe("ann", "cars/v1/3/0", 2) == ["start cars/v1/3/0 at 2"]
-  expect hub.subscribe("bo", "cars/v2/3/0/x", 1) == ["start cars/v2/3/0/x at 1"]
-  expect hub.subscribe("cy", "cars/+/3/0", 0) == ["start cars/+/3/0 at 0"]
-  expect hub.subscribe("di", "cars/v3/#", 0) == ["start cars/v3/# at 0"]
-  expect hub.subscribe("ed", "cars/+/3/0/#", 1)
-    == ["start cars/+/3/0/# at 1", "stop cars/+/3/0", "stop cars/v2/3/0/x"]
-  expect hub.unsubscribe("ed", "cars/+/3/0/#")
-    == ["start cars/+/3/0 at 0", "start cars/v2/3/0/x at 1", "stop cars/+/3/0/#"]
 }

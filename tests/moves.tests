@@ -1,25 +1,16 @@
-// Worked examples of moving subscriptions to a new id. These tests see only what a caller would.
+// Worked examples of moving subscriptions to a new id.
 
 import topics { Level, Pattern }
-import ./helpers { Hub, described, hub_of }
-
-fn patterns_of(hub: Hub, name: Text) -> List<Text> {
-  hub.index.patterns_of(name).map(pattern => pattern.text()).sorted()
-}
-
-// Returns each recipient's patterns that matched, in order.
-fn matches_of(hub: Hub, topic: Str) -> List<List<Text>> {
-  hub.index.lookup(topic).map(recipient => recipient.matches.map(found => found.pattern.text()))
-}
+import ./helpers { described, hub_of }
 
 test "a client reconnects" {
   var hub = hub_of([("c1", "hq/+/smoke", 2)])
   _ = hub.subscribe("c1", "hq/#")
   expect hub.index.move_subscriptions("c1", "c2") == 2
   expect hub.recipients("hq/3/smoke") == ["c2 at 2"]
-  expect matches_of(hub, "hq/3/smoke") == [["hq/+/smoke", "hq/#"]]
+  expect hub.matches("hq/3/smoke") == [["hq/+/smoke", "hq/#"]]
   expect hub.recipients("hq/3/heat") == ["c2 at 0"]
-  expect patterns_of(hub, "c1") == []
+  expect hub.patterns_of("c1") == []
 }
 
 test "a move leaves the others as they were" {
@@ -33,9 +24,9 @@ test "a move leaves the others as they were" {
 test "a new id that got there first keeps its patterns" {
   var hub = hub_of([("c1", "a/#", 1), ("c2", "a/b", 0), ("c2", "c", 2)])
   expect hub.index.move_subscriptions("c1", "c2") == 1
-  expect patterns_of(hub, "c2") == ["a/#", "a/b", "c"]
+  expect hub.patterns_of("c2") == ["a/#", "a/b", "c"]
   expect hub.recipients("a/b") == ["c2 at 1"]
-  expect matches_of(hub, "a/b") == [["a/b", "a/#"]]
+  expect hub.matches("a/b") == [["a/b", "a/#"]]
   expect hub.recipients("c") == ["c2 at 2"]
 }
 
