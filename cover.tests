@@ -1,21 +1,9 @@
 import ./tests/model
 
-// These are for the tests in which every level is 0.
-fn Cover.add(edit self, pattern: Pattern) -> Change {
-  @put(pattern, @zero_if_filed(pattern), to: 0)
-}
-
-fn Cover.remove(edit self, pattern: Pattern) -> Change {
-  @put(pattern, @zero_if_filed(pattern), to: none)
-}
-
-fn Cover.zero_if_filed(self, pattern: Pattern) -> Level? {
-  if @filed.within(pattern).has(pattern) { 0 } else { none }
-}
-
+// Files these patterns, which all differ, at level 0.
 fn cover_of(texts: [Text]) -> Cover {
   var cover = Cover.new()
-  for text in texts { _ = cover.add(Pattern.parse(text)) }
+  for text in texts { _ = cover.put(Pattern.parse(text), from: none, to: 0) }
   cover
 }
 
@@ -28,8 +16,10 @@ fn parsed(texts: [Text]) -> Set<Pattern> { Set.of(texts.map(text => Pattern.pars
 test "a wider pattern takes the place of those that it covers, until it's removed" {
   var cover = cover_of(["a/b", "a/+", "a/b/c", "a/c/d", "+/c/d", "b"])
   wide = Pattern.parse("a/#")
-  expect cover.add(wide) == change(appeared: ["a/#"], disappeared: ["a/+", "a/b/c"])
-  expect cover.remove(wide) == change(appeared: ["a/+", "a/b/c"], disappeared: ["a/#"])
+  expect cover.put(wide, from: none, to: 0)
+    == change(appeared: ["a/#"], disappeared: ["a/+", "a/b/c"])
+  expect cover.put(wide, from: 0, to: none)
+    == change(appeared: ["a/+", "a/b/c"], disappeared: ["a/#"])
 }
 
 test "a pattern that several only cover together is still a covering one" {
@@ -39,7 +29,8 @@ test "a pattern that several only cover together is still a covering one" {
 test "of the two patterns that match everything, exactly one is kept" {
   var cover = cover_of(if each(true, false) { ["#", "+/#"] } else { ["+/#", "#"] })
   expect cover.covering == parsed(["#"])
-  expect cover.remove(Pattern.parse("#")) == change(appeared: ["+/#"], disappeared: ["#"])
+  expect cover.put(Pattern.parse("#"), from: 0, to: none)
+    == change(appeared: ["+/#"], disappeared: ["#"])
 }
 
 type Step = add(u8) | remove(u8) | remove_filed(u8)
@@ -53,13 +44,10 @@ test "each change is the difference in the model's covering patterns" (steps: Li
       :add(pick) | :remove(pick) | :remove_filed(pick) => model.pattern(pick)
     }
 
-    reported = if step is :add(_) {
-      filed.add(text)
-      cover.add(Pattern.parse(text))
-    } else {
-      filed.swap_remove(text)
-      cover.remove(Pattern.parse(text))
-    }
+    from: Level? = if filed.has(text) { 0 } else { none }
+    to: Level? = if step is :add(_) { 0 } else { none }
+    reported = cover.put(Pattern.parse(text), from, to)
+    if to is none { filed.swap_remove(text) } else { filed.add(text) }
 
     after = model.covering(filed)
     expect cover.covering == parsed(after.keys())
