@@ -173,12 +173,12 @@ A hub may say `must terminate` and `must only panic explicitly`. A file that cal
 `must not panic`, since a hub's release doesn't take the last rule as enough for that.
 
 ## What's only tested
-- **Time.** test/costs.sh times lookups and changes, and fails if one is five times as slow when there
+- **Time.** test/speed.sh times lookups and changes, and fails if one is five times as slow when there
   are a thousand times as many patterns that don't fit it. That includes every mix of up to four
   wildcards and literals in which one literal is on few branches, even if the crowd has it, and
   empty changes of level on patterns that the crowd shares. It also checks that `unsubscribe_all`
   doesn't search the branches of the subscriber's covered patterns, and holds a move to the same limit
-  when its patterns cover the crowd or are shared by it. test/tiles.sh files 200,000 map tiles among
+  when its patterns cover the crowd or are shared by it. It also files 200,000 map tiles among
   as many cars. The times under Speed were measured by hand.
 - **That nobody is served below their level partway through a change,** if the hub acts in the order
   given above.

@@ -1,5 +1,5 @@
 // Files map tiles among cars, at full size. A tile's `+` stands for any car, and each of its digits
-// is shared by a quarter of the tiles. test/tiles.sh runs it.
+// is shared by a quarter of the tiles. test/speed.sh runs it.
 import topics { Change, Level, Pattern, TopicIndex }
 
 const crowd = 200_000
