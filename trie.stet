@@ -12,8 +12,8 @@ import ./pattern {
 }
 import ./peak { Peak }
 
-// The nodes are linked by ids, and walked a level at a time, so that no topic or pattern is deep
-// enough to overflow the stack.
+// The nodes are linked by ids, so that no topic or pattern is deep enough to overflow the stack. A
+// search goes down a row at a time, where a row is the nodes that fit it at one depth.
 pub type Trie { nodes: IdMap<Node>, root: Id<Node>, by_literal: LiteralIndex<Id<Node>> }
   claim @nodes.has(@root) and @nodes.at(@root).stem.size == 0
   // A child's stem is its parent's with one more segment.
@@ -236,54 +236,53 @@ pub fn Trie.patterns_covering(self, narrow: Pattern) -> List<Pattern> {
   claim every wide: Pattern { result.has(wide) == (@has(wide) and is_cover(wide, narrow)) }
   claim is_most_specific_first(result)
 
-  // It goes down one level for each segment, and only from the nodes that fit, each of them once.
+  // It goes down one row for each segment, and only from the nodes that fit, each of them once.
   claim Trie.children_covering.calls.size == narrow.stem.size
   claim before Trie.children_covering(_, nodes, _) {
-    @is_level_covering(nodes, narrow.stem.value, Trie.children_covering.calls.size)
+    @is_row_covering(nodes, narrow.stem.value, Trie.children_covering.calls.size)
       and nodes.all_distinct(id => id)
   }
 
   // The search finds them in the opposite order.
-  var found = List<Pattern>(), level: List<Id<Node>> = [@root]
+  var found = List<Pattern>(), row: List<Id<Node>> = [@root]
   for depth, segment in narrow.stem.value {
-    invariant @is_level_covering(level, narrow.stem.value, depth)
+    invariant @is_row_covering(row, narrow.stem.value, depth)
     invariant every wide: Pattern {
       found.has(wide) == (@has(wide) and is_cover(wide, narrow) and wide.stem.size < depth)
     }
 
-    invariant @is_in_order(level) and is_most_specific_last(found)
+    invariant @is_in_order(row) and is_most_specific_last(found)
     invariant Trie.children_covering.calls.size == depth
 
-    @collect(level, has_remainder: true, edit found)
-    level = @children_covering(level, segment)
+    @collect(row, has_remainder: true, edit found)
+    row = @children_covering(row, segment)
   }
 
-  @collect(level, has_remainder: true, edit found)
-  if not narrow.has_remainder { @collect(level, has_remainder: false, edit found) }
+  @collect(row, has_remainder: true, edit found)
+  if not narrow.has_remainder { @collect(row, has_remainder: false, edit found) }
   found.reverse()
   found
 }
 
-fn Trie.children_covering(self, level: [Id<Node>], segment: Segment) -> List<Id<Node>> {
-  proved require every id in level { @nodes.has(id) }
+fn Trie.children_covering(self, row: [Id<Node>], segment: Segment) -> List<Id<Node>> {
+  proved require every id in row { @nodes.has(id) }
   claim every id: Id<Node> {
-    result.has(id)
-      == (@step_from(level, id) is some(step) and (step is :wildcard or step == segment))
+    result.has(id) == (@step_from(row, id) is some(step) and (step is :wildcard or step == segment))
   }
 
-  claim if @is_in_order(level) { @is_in_order(result) }
+  claim if @is_in_order(row) { @is_in_order(result) }
 
   var next = List<Id<Node>>()
-  for at, id in level {
+  for at, id in row {
     invariant every child: Id<Node> {
       next.has(child)
-        == (@step_from(level[..at], child) is some(step) and (step is :wildcard or step == segment))
+        == (@step_from(row[..at], child) is some(step) and (step is :wildcard or step == segment))
     }
 
-    invariant if @is_in_order(level) { @is_in_order(next) }
-    invariant if @is_in_order(level) {
+    invariant if @is_in_order(row) { @is_in_order(next) }
+    invariant if @is_in_order(row) {
       every child in next {
-        every later in at..level.size { @goes_before(child, level[later]) }
+        every later in at..row.size { @goes_before(child, row[later]) }
       }
     }
 
@@ -302,28 +301,28 @@ pub fn Trie.patterns_covered_by(self, wide: Pattern) -> List<Pattern> {
     result.has(narrow) == (@has(narrow) and is_cover(wide, narrow))
   }
 
-  var found = List<Pattern>(), level = @nodes_covered_by(wide.stem.value)
+  var found = List<Pattern>(), row = @nodes_covered_by(wide.stem.value)
   if not wide.has_remainder {
-    @collect(level, has_remainder: false, edit found)
+    @collect(row, has_remainder: false, edit found)
     return found
   }
 
   // No trie is as deep as it has nodes. With that bound, a hub's release can see that this ends.
   proof @is_shallower_than_its_size()
   for depth in wide.stem.size..@nodes.size() {
-    invariant @is_level_covered_by(level, wide.stem.value, depth)
+    invariant @is_row_covered_by(row, wide.stem.value, depth)
     invariant every narrow: Pattern {
       found.has(narrow) == (@has(narrow) and is_cover(wide, narrow) and narrow.stem.size < depth)
     }
 
-    if level.is_empty() {
+    if row.is_empty() {
       proof @nothing_below(wide, depth)
       break
     }
 
-    @collect(level, has_remainder: true, edit found)
-    @collect(level, has_remainder: false, edit found)
-    level = @children_covered_by(level, :wildcard)
+    @collect(row, has_remainder: true, edit found)
+    @collect(row, has_remainder: false, edit found)
+    row = @children_covered_by(row, :wildcard)
   }
 
   found
@@ -331,35 +330,35 @@ pub fn Trie.patterns_covered_by(self, wide: Pattern) -> List<Pattern> {
 
 // Returns the nodes as deep as this stem whose own stems it covers.
 fn Trie.nodes_covered_by(self, wide: [Segment]) -> List<Id<Node>> {
-  claim @is_level_covered_by(result, wide, wide.size)
+  claim @is_row_covered_by(result, wide, wide.size)
 
   shortcuts = @by_literal.shortcuts(wide)
-  var level: List<Id<Node>> = [@root], reached = 0
+  var row: List<Id<Node>> = [@root], reached = 0
   for depth, segment in wide {
-    invariant depth <= reached <= wide.size and @is_level_covered_by(level, wide, reached)
+    invariant depth <= reached <= wide.size and @is_row_covered_by(row, wide, reached)
 
     if depth < reached { continue }
 
     // A wildcard leads down every branch. It's quicker to skip to the nodes that a later literal
     // leads to, if there are fewer of those.
-    if shortcuts[depth] is some(shortcut) and @has_more_children(level, shortcut.count) {
+    if shortcuts[depth] is some(shortcut) and @has_more_children(row, shortcut.count) {
       reached = shortcut.depth + 1
-      level = @covered_ending(wide[..reached])
+      row = @covered_ending(wide[..reached])
     } else {
       reached = depth + 1
-      level = @children_covered_by(level, segment)
+      row = @children_covered_by(row, segment)
     }
   }
 
-  level
+  row
 }
 
 // Whether these nodes have more children between them than the limit.
-fn Trie.has_more_children(self, level: [Id<Node>], limit: Size) -> Bool {
-  proved require every id in level { @nodes.has(id) }
+fn Trie.has_more_children(self, row: [Id<Node>], limit: Size) -> Bool {
+  proved require every id in row { @nodes.has(id) }
 
   var allowance = limit
-  for id in level {
+  for id in row {
     allowance = Size.of(allowance - @nodes.at(id).children.size) else return true
   }
 
@@ -369,25 +368,25 @@ fn Trie.has_more_children(self, level: [Id<Node>], limit: Size) -> Bool {
 // Returns the nodes whose stems this one covers, by trying all that its last segment leads to.
 fn Trie.covered_ending(self, wide: [Segment]) -> List<Id<Node>> {
   proved require wide.size > 1 and wide[wide.size - 1] is :literal(_)
-  claim @is_level_covered_by(result, wide, wide.size)
+  claim @is_row_covered_by(result, wide, wide.size)
 
   depth = wide.size - 1
   @by_literal.listed_at(Place { depth, segment: wide[depth] })
     .filter(id => covers_start(wide[..depth], @nodes.at(id).example.value))
 }
 
-fn Trie.children_covered_by(self, level: [Id<Node>], segment: Segment) -> List<Id<Node>> {
-  proved require every id in level { @nodes.has(id) }
+fn Trie.children_covered_by(self, row: [Id<Node>], segment: Segment) -> List<Id<Node>> {
+  proved require every id in row { @nodes.has(id) }
   claim every id: Id<Node> {
     result.has(id)
-      == (@step_from(level, id) is some(step) and (segment is :wildcard or step == segment))
+      == (@step_from(row, id) is some(step) and (segment is :wildcard or step == segment))
   }
 
   var next = List<Id<Node>>()
-  for at, id in level {
+  for at, id in row {
     invariant every child: Id<Node> {
       next.has(child)
-        == (@step_from(level[..at], child) is some(step)
+        == (@step_from(row[..at], child) is some(step)
           and (segment is :wildcard or step == segment))
     }
 
@@ -396,7 +395,7 @@ fn Trie.children_covered_by(self, level: [Id<Node>], segment: Segment) -> List<I
       :wildcard => for _, child in children {
         invariant every other: Id<Node> {
           next.has(other)
-            == (@step_from(level[..at], other) is not none
+            == (@step_from(row[..at], other) is not none
               or (@step_from([id], other) is some(step) and not _rest.has(step)))
         }
 
@@ -410,24 +409,24 @@ fn Trie.children_covered_by(self, level: [Id<Node>], segment: Segment) -> List<I
 }
 
 // Adds the patterns that these nodes hold, either with a remainder or without one.
-fn Trie.collect(self, level: [Id<Node>], has_remainder: Bool, edit found: List<Pattern>) {
-  proved require every id in level { @nodes.has(id) }
+fn Trie.collect(self, row: [Id<Node>], has_remainder: Bool, edit found: List<Pattern>) {
+  proved require every id in row { @nodes.has(id) }
   claim every pattern: Pattern {
     found.has(pattern)
       == ((old found).has(pattern)
-        or (pattern.has_remainder == has_remainder and any id in level { @holds(id, pattern) }))
+        or (pattern.has_remainder == has_remainder and any id in row { @holds(id, pattern) }))
   }
 
-  spec keeps_order = @can_follow(old found, level, has_remainder)
+  spec keeps_order = @can_follow(old found, row, has_remainder)
   claim if keeps_order { is_most_specific_last(found) }
 
-  for at, id in level {
-    // What's found is in order, and whatever the rest of the level holds can follow it.
+  for at, id in row {
+    // What's found is in order, and whatever the rest of the row holds can follow it.
     invariant if keeps_order { is_most_specific_last(found) }
     invariant if keeps_order {
       every earlier in found {
-        every later in at..level.size {
-          if @nodes.at(level[later]).get(has_remainder) is some(pattern) {
+        every later in at..row.size {
+          if @nodes.at(row[later]).get(has_remainder) is some(pattern) {
             is_more_specific(pattern, earlier)
           }
         }

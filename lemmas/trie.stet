@@ -10,31 +10,31 @@ spec fn Trie.holds(self, id: Id<Node>, pattern: Pattern) -> Bool {
   @nodes.get(id) is some(node) and node.get(pattern.has_remainder) == pattern
 }
 
-// If a node is a child of one on this level, returns the segment that leads to it.
-spec fn Trie.step_from(self, level: [Id<Node>], id: Id<Node>) -> Segment? {
+// If a node is a child of one in this row, returns the segment that leads to it.
+spec fn Trie.step_from(self, row: [Id<Node>], id: Id<Node>) -> Segment? {
   node = try @nodes.get(id)
-  if id != @root and node.parent is some(parent) and level.has(parent) {
+  if id != @root and node.parent is some(parent) and row.has(parent) {
     node.stem[node.stem.size - 1]
   } else {
     none
   }
 }
 
-// Whether a level has just the nodes at this depth whose stems cover the start of the narrow one.
-spec fn Trie.is_level_covering(self, level: [Id<Node>], narrow: [Segment], depth: Int) -> Bool {
+// Whether a row has just the nodes at this depth whose stems cover the start of the narrow one.
+spec fn Trie.is_row_covering(self, row: [Id<Node>], narrow: [Segment], depth: Int) -> Bool {
   every id: Id<Node> {
-    level.has(id)
+    row.has(id)
       == (@nodes.get(id) is some(node)
         and node.stem.size == depth
         and covers_up_to(node.stem, narrow, depth))
   }
 }
 
-// Whether a level has just the nodes at this depth whose stems the wide one covers, as far as both
+// Whether a row has just the nodes at this depth whose stems the wide one covers, as far as both
 // go.
-spec fn Trie.is_level_covered_by(self, level: [Id<Node>], wide: [Segment], depth: Int) -> Bool {
+spec fn Trie.is_row_covered_by(self, row: [Id<Node>], wide: [Segment], depth: Int) -> Bool {
   every id: Id<Node> {
-    level.has(id)
+    row.has(id)
       == (@nodes.get(id) is some(node)
         and node.stem.size == depth
         and covers_up_to(wide, node.stem, min(depth, wide.size)))
@@ -48,9 +48,9 @@ spec fn Trie.goes_before(self, a: Id<Node>, b: Id<Node>) -> Bool {
     and has_earlier_literal(second.stem, first.stem)
 }
 
-spec fn Trie.is_in_order(self, level: [Id<Node>]) -> Bool {
-  every j in 0..level.size {
-    every i in 0..j { @goes_before(level[i], level[j]) }
+spec fn Trie.is_in_order(self, row: [Id<Node>]) -> Bool {
+  every j in 0..row.size {
+    every i in 0..j { @goes_before(row[i], row[j]) }
   }
 }
 
@@ -60,12 +60,12 @@ spec fn is_most_specific_last(patterns: [Pattern]) -> Bool {
   }
 }
 
-// Whether a level's patterns, either with a remainder or without one, are in order and are more
+// Whether a row's patterns, either with a remainder or without one, are in order and are more
 // specific than all that were found so far.
-spec fn Trie.can_follow(self, found: [Pattern], level: [Id<Node>], has_remainder: Bool) -> Bool {
-  is_most_specific_last(found) and @is_in_order(level) and every id in level {
+spec fn Trie.can_follow(self, found: [Pattern], row: [Id<Node>], has_remainder: Bool) -> Bool {
+  is_most_specific_last(found) and @is_in_order(row) and every id in row {
     @nodes.get(id) is some(node)
-      and @nodes.get(level[0]) is some(first)
+      and @nodes.get(row[0]) is some(first)
       and node.stem.size == first.stem.size
       and every earlier in found {
         earlier.stem.size < node.stem.size
@@ -134,9 +134,9 @@ proof fn Trie.needs_child(self, id: Id<Node>, pattern: Pattern, depth: Int) {
   }
 }
 
-// Once a level is empty, there's nothing to find further down.
+// Once a row is empty, there's nothing to find further down.
 proof fn Trie.nothing_below(self, wide: Pattern, depth: Int) {
-  require depth >= wide.stem.size and @is_level_covered_by([], wide.stem.value, depth)
+  require depth >= wide.stem.size and @is_row_covered_by([], wide.stem.value, depth)
   claim every narrow: Pattern {
     if @has(narrow) and is_cover(wide, narrow) { narrow.stem.size < depth }
   }
