@@ -61,8 +61,9 @@ type Node {
   without_remainder: Pattern? = none,
   with_remainder: Pattern? = none,
 
-  // The stem of some pattern here or further down, which begins with this node's. It's shared with
-  // that pattern, where a stem for each node would take room for the square of its length.
+  // A search that skips to this node hasn't seen the segments on the way, so it reads them here.
+  // This is the stem of some pattern here or further down, so it begins with those segments. It's
+  // shared with that pattern, since a copy in each node would take room for its length squared.
   example: Frozen<List<Segment>>,
   stem: ProofOnly<List<Segment>> = proof_only([]),
   parent: ProofOnly<Id<Node>?> = proof_only(none),
@@ -191,7 +192,9 @@ pub fn Trie.remove(edit self, pattern: Pattern) {
   }
 }
 
-// Keeps a node from holding on to the stem of a pattern that has gone, once its children don't.
+// A node's example may be the stem of a pattern that was just removed, and would keep that stem in
+// memory. This replaces it with the stem of one of the node's own patterns, or else with a child's
+// example. So the children's have to be renewed first.
 fn Trie.renew_example(edit self, id: Id<Node>) {
   proved require @nodes.has(id) and not @nodes.at(id).is_unused()
   claim every pattern: Pattern { @has(pattern) == (old self).has(pattern) }
@@ -264,6 +267,7 @@ pub fn Trie.patterns_covering(self, narrow: Pattern) -> List<Pattern> {
   found
 }
 
+// Returns the children whose segments cover this one: each node's wildcard, and then its literal.
 fn Trie.children_covering(self, row: [Id<Node>], segment: Segment) -> List<Id<Node>> {
   proved require every id in row { @nodes.has(id) }
   claim every id: Id<Node> {
@@ -333,20 +337,24 @@ fn Trie.nodes_covered_by(self, wide: [Segment]) -> List<Id<Node>> {
   claim @is_row_covered_by(result, wide, wide.size)
 
   shortcuts = @by_literal.shortcuts(wide)
-  var row: List<Id<Node>> = [@root], reached = 0
-  for depth, segment in wide {
-    invariant depth <= reached <= wide.size and @is_row_covered_by(row, wide, reached)
+  var row: List<Id<Node>> = [@root], row_depth = 0
 
-    if depth < reached { continue }
+  // After a skip, the row is ahead of the loop, which idles until it has caught up. Only the claims
+  // show that a skip goes forward, so a hub's release couldn't see that a `while` on `row_depth`
+  // ends.
+  for depth, segment in wide {
+    invariant depth <= row_depth <= wide.size and @is_row_covered_by(row, wide, row_depth)
+
+    if depth < row_depth { continue }
 
     // A wildcard leads down every branch. It's quicker to skip to the nodes that a later literal
     // leads to, if there are fewer of those.
     if shortcuts[depth] is some(shortcut) and @has_more_children(row, shortcut.count) {
-      reached = shortcut.depth + 1
-      row = @covered_ending(wide[..reached])
+      row = @skip_to_literal(wide, shortcut.depth)
+      row_depth = shortcut.depth + 1
     } else {
-      reached = depth + 1
       row = @children_covered_by(row, segment)
+      row_depth = depth + 1
     }
   }
 
@@ -365,16 +373,18 @@ fn Trie.has_more_children(self, row: [Id<Node>], limit: Size) -> Bool {
   false
 }
 
-// Returns the nodes whose stems this one covers, by trying all that its last segment leads to.
-fn Trie.covered_ending(self, wide: [Segment]) -> List<Id<Node>> {
-  proved require wide.size > 1 and wide[wide.size - 1] is :literal(_)
-  claim @is_row_covered_by(result, wide, wide.size)
+// Returns the row that a search for what a stem covers would have just after the literal at this
+// depth, without walking the rows above it. It takes the nodes that the literal leads to anywhere
+// in the trie, and keeps those whose earlier segments fit.
+fn Trie.skip_to_literal(self, wide: [Segment], depth: Int) -> List<Id<Node>> {
+  proved require 0 < depth < wide.size and wide[depth] is :literal(_)
+  claim @is_row_covered_by(result, wide, depth + 1)
 
-  depth = wide.size - 1
   @by_literal.listed_at(Place { depth, segment: wide[depth] })
     .filter(id => covers_start(wide[..depth], @nodes.at(id).example.value))
 }
 
+// Returns the children that a wide pattern's segment covers, which for a wildcard is all of them.
 fn Trie.children_covered_by(self, row: [Id<Node>], segment: Segment) -> List<Id<Node>> {
   proved require every id in row { @nodes.has(id) }
   claim every id: Id<Node> {
