@@ -4,11 +4,10 @@
 part lemmas/cover
 
 import ./change { Change }
-import ./filed { Filed, is_displaced, outranks }
+import ./displacing { is_as_wide, is_displaced, outranks }
+import ./filed { Filed }
 import ./level { Level, rank }
-import ./pattern {
-  Pattern, Segment, cover_is_an_order, covers_up_to, is_as_wide, is_cover, is_match,
-}
+import ./pattern { Pattern, Segment, cover_is_an_order, covers_up_to, is_cover, is_match }
 import ./trie { Trie }
 
 pub type Cover { pub readonly filed: Filed, pub readonly covering: Set<Pattern> }

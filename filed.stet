@@ -1,7 +1,8 @@
-// The filed patterns, each with its level, and the rule by which one displaces another.
+// The filed patterns, each with its level.
 
+import ./displacing { is_as_wide, is_displaced, narrowest_twin, outranks, widest_twin }
 import ./level { Level }
-import ./pattern { Pattern, is_as_wide, is_cover }
+import ./pattern { Pattern }
 import ./trie { Trie }
 
 // Levels of 0 are left out, so a program that gives no level pays nothing for them.
@@ -47,7 +48,7 @@ internal fn Filed.put(edit self, pattern: Pattern, from: Level?, to: Level?) {
 pub fn Filed.displaces(self, pattern: Pattern, level: Level) -> Bool {
   claim result == @is_displacing(pattern, level)
 
-  @trie.patterns_covering(pattern.narrowest_twin())
+  @trie.patterns_covering(narrowest_twin(pattern))
     .any(wide => outranks(wide, @level_of(wide), pattern, level))
 }
 
@@ -65,30 +66,5 @@ pub fn Filed.within(self, wide: Pattern) -> List<Pattern> {
     result.has(narrow) == (@get(narrow) is not none and is_as_wide(wide, narrow))
   }
 
-  @trie.patterns_covered_by(wide.widest_twin())
-}
-
-// Whether a pattern displaces one that's within it. At equal levels, nothing displaces "#".
-pub fn outranks(wide: Pattern, wide_level: Level, narrow: Pattern, narrow_level: Level) -> Bool {
-  claim if is_as_wide(wide, narrow) {
-    result == is_displaced(narrow, narrow_level, wide, wide_level)
-  }
-
-  wide != narrow
-    and (wide_level > narrow_level or (wide_level == narrow_level and narrow.stem.size > 0))
-}
-
-// Whether one pattern is kept from being a covering one by another. That takes a cover whose level
-// is at least as high, or for "#", a "+/#" whose level is higher.
-pub spec fn is_displaced(
-  narrow: Pattern,
-  narrow_level: Level,
-  wide: Pattern,
-  wide_level: Level,
-) -> Bool {
-  opaque
-
-  wide != narrow
-    and ((is_cover(wide, narrow) and wide_level >= narrow_level)
-      or (is_as_wide(wide, narrow) and wide_level > narrow_level))
+  @trie.patterns_covered_by(widest_twin(wide))
 }

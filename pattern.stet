@@ -111,24 +111,9 @@ internal fn Pattern.of_topic(topic: Str) -> Pattern {
   Pattern { stem: Frozen.of(stem), has_remainder: false }
 }
 
-// "#" and "+/#" are twins, which match the same topics. This turns "#" into "+/#", so that a search
-// for its covers finds both, and leaves any other pattern as it is.
-internal fn Pattern.narrowest_twin(self) -> Pattern {
-  claim every wide: Pattern { is_cover(wide, result) == is_as_wide(wide, self) }
-
-  if @stem.size == 0 {
-    Pattern { stem: Frozen.of([:wildcard]), has_remainder: true }
-  } else {
-    self
-  }
-}
-
-// Turns "+/#" into "#", so that a search for what it covers finds both.
-internal fn Pattern.widest_twin(self) -> Pattern {
-  claim every narrow: Pattern { is_cover(result, narrow) == is_as_wide(self, narrow) }
-
-  is_twin = @has_remainder and @stem.value is [:wildcard]
-  if is_twin { Pattern { stem: Frozen.of([]), has_remainder: true } } else { self }
+// Returns the pattern that has these segments and then a `#`. It isn't for callers either.
+internal fn Pattern.with_remainder(take stem: List<Segment>) -> Pattern {
+  Pattern { stem: Frozen.of(stem), has_remainder: true }
 }
 
 // The package's claims are written in terms of these definitions, which are never compiled.
@@ -188,15 +173,6 @@ pub spec fn is_cover(wide: Pattern, narrow: Pattern) -> Bool {
   } else {
     narrow.stem.size == wide.stem.size and not narrow.has_remainder
   }) and covers_up_to(wide.stem, narrow.stem, wide.stem.size)
-}
-
-// Whether one pattern matches all of another's topics. Unlike `is_cover`, it's true of "+/#" and
-// "#" either way round.
-pub spec fn is_as_wide(wide: Pattern, narrow: Pattern) -> Bool {
-  opaque
-
-  is_cover(wide, narrow)
-    or (wide.stem.size == 1 and wide.stem[0] is :wildcard and wide.has_remainder)
 }
 
 // Whether each of the first `count` segments is a wildcard, or is the same as the narrow one.

@@ -1,8 +1,9 @@
 // Laws about the package. This file is only here for its proofs, and users can't import it.
 import ./change { Change }
 import ./cover { Cover }
+import ./displacing { is_as_wide }
 import ./level { Level }
-import ./pattern { Pattern, is_as_wide, is_cover, is_match, written_parts }
+import ./pattern { Pattern, is_cover, is_match, written_parts }
 import ./topics { Recipient, TopicIndex }
 import ./trie { Trie }
 

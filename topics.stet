@@ -15,7 +15,7 @@ part lookup
 import ./audience { Audience }
 import ./change
 import ./cover { Cover, covering_matches_the_same_topics }
-import ./filed { is_displaced }
+import ./displacing { is_displaced }
 import ./level { rank }
 import ./multimap { MultiMap }
 import ./pattern {

@@ -32,3 +32,4 @@ check 'pattern = Pattern.parse("b")'
 refuses private-field 'pattern = Pattern { stem, has_remainder: false }'
 refuses private-field 'pattern.stem = stem'
 refuses not-public 'pattern = Pattern.of_topic("+")'
+refuses not-public 'pattern = Pattern.with_remainder([:literal("+")])'
