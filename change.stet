@@ -28,7 +28,7 @@ pub fn Change.level_of(self, pattern: Pattern) -> Level {
 
 // Notes that a pattern, which this change doesn't have yet, became a covering one.
 internal fn Change.note_appeared(edit self, pattern: Pattern, level: Level) {
-  @appeared.add(pattern)
+  @appeared.put(pattern)  // `add` would hash it twice, and there may be millions.
   if level > 0 { @nonzero_levels[pattern] = level }
 }
 
