@@ -33,16 +33,9 @@ None.
     Publishing that copy gives no warning.
 
 ## Other rules
-- Subscribing again replaces the level, and giving none means 0 then too. Doing so at the same level,
-  or ending a subscription that doesn't exist, changes nothing and returns an empty change.
-  Subscriptions aren't counted, so one `unsubscribe` ends a repeated one.
-- A move's count includes the patterns that the new id already had. Each of those becomes one
-  subscription, which one `unsubscribe` ends.
-- Any text is a topic. The empty text is one empty segment, and `a/` is two segments.
-- In a topic, `+` and `#` are ordinary characters. A pattern can't name a segment that has one, so
-  only a wildcard matches it.
-- Of a recipient's matches, the one with more segments before any `#` comes first, then one without
-  a `#`, and then the one whose literals are further left. So a pattern comes before its covers.
+- Subscribing again with no level sets it to 0. Subscribing again at the same level, or ending a
+  subscription that doesn't exist, changes nothing and returns an empty change.
+- Subscriptions aren't counted, so one `unsubscribe` ends a repeated one, or one that a move merged.
 - Recipients, and the patterns in a set or from `patterns_of`, come in no promised order.
 - A `PatternError` holds the first faulty segment's position counted from 0, and its message counts
   from 1.

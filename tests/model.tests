@@ -16,7 +16,7 @@ pub fn captures(pattern: Str, topic: Str) -> (List<Text>, List<Text>)? {
 
 pub fn matches(pattern: Str, topic: Str) -> Bool { captures(pattern, topic) is not none }
 
-// Sorts the patterns that match one topic, by the rule in NOTES.md.
+// Sorts the patterns that match one topic, by the rule in README.md.
 pub fn most_specific_first(matching: [Text]) -> List<Text> {
   matching.sorted_by(pattern => {
     stem = pattern.split('/').filter(part => part != "#")
